@@ -1,0 +1,49 @@
+// The pitch of a strip, from the physics of a beam that's clamped at one end.
+import math { tau }
+import ./setup { Setup, coin_grams }
+
+// Going down, the strip bends over the desk's edge. Coming up, it lifts from under the finger.
+pub type Half = down | up
+
+pub fn free_length(setup: Setup, half: Half) -> F64 {
+  match half {
+    :down => setup.overhang
+    :up => setup.reach()
+  }
+}
+
+// How far a point of a bent beam moves, as a share of how far its tip does. A point that's behind
+// the clamp doesn't move at all.
+pub fn share_of_bend(from_tip: F64, length: F64) -> F64 {
+  along = 1.0 - from_tip / length
+  if along > 0.0 { along * along * (3.0 - along) / 2.0 } else { 0.0 }
+}
+
+// How much a gram at this point adds to the mass that swings.
+pub fn leverage(from_tip: F64, length: F64) -> F64 {
+  share = share_of_bend(from_tip, length)
+  share * share
+}
+
+// The mass that would swing in the same way if it were all at the tip, by Rayleigh's method.
+fn swinging_grams(setup: Setup, length: F64) -> F64 {
+  strip = setup.strip
+  var grams = 33.0 / 140.0 * strip.grams_a_millimeter() * length
+  grams += strip.bowl_grams() * leverage(strip.bowl / 2.0, length)
+  if setup.putty is some(putty) { grams += putty.grams * leverage(putty.place, length) }
+  if setup.coin is some(place) { grams += coin_grams * leverage(place, length) }
+  grams
+}
+
+// The frequency, in hertz, that the strip would have if both halves of its cycle were like this
+// one.
+pub fn frequency(setup: Setup, half: Half) -> F64 {
+  length = free_length(setup, half)
+  stiffness = 3.0 * setup.strip.rigidity() / (length * length * length)
+  (stiffness / swinging_grams(setup, length)).sqrt() / tau
+}
+
+// Cycles a second, where a cycle is half a swing at each of the two lengths.
+pub fn pitch(setup: Setup) -> F64 {
+  1.0 / (0.5 / frequency(setup, :down) + 0.5 / frequency(setup, :up))
+}
