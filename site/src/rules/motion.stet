@@ -1,0 +1,160 @@
+// A strip's motion, one tick at a time. The same ticks make the sound, count the slaps and play
+// back in slow motion, so those three can't disagree.
+import math { pi }
+import ./pitch { Half, frequency, leverage }
+import ./setup { Setup }
+import ./shape { Bend, Fraction, fraction }
+
+// There's one tick for each sample of sound.
+pub const ticks_a_second = 48_000
+pub const tick = 1.0 / F64(ticks_a_second)
+
+// A strip that lands with less swing than this stays down.
+pub const least_swing = 0.015
+
+// The share of the remaining distance that a sliding strip covers in a tick. The page only says
+// where to go once a frame, and this smooths those steps into a swoop.
+const glide = tick / 0.015
+
+pub type State = still | held | swinging
+
+// What a player can do.
+pub type Order = arrange(Setup) | pull(Bend) | release | hush
+
+// The strip meeting the desk. `ticks_ago` places that moment between two ticks.
+pub data Contact { swing: Fraction, ticks_ago: Fraction }
+
+pub type Motion {
+  pub readonly setup: Setup,
+  pub readonly state: State = :still,
+  pub readonly half: Half = :down,
+  // How much of this half of the cycle has gone by.
+  pub readonly progress: Fraction = 0.0,
+  // The size of the swing, as a share of the largest.
+  pub readonly swing: Fraction = 0.0,
+  // How many times the strip has been let go.
+  pub readonly twangs: Int = 0,
+  // These are counted from the latest of those.
+  pub readonly ticks: Int = 0,
+  pub readonly contacts: Int = 0,
+  // The overhang that the strip is sliding toward.
+  goal: F64,
+}
+
+pub fn Motion.new(setup: Setup) -> Motion { Motion { setup, goal: setup.overhang } }
+
+pub fn Motion.bend(self) -> Bend {
+  claim result.half == @half
+
+  Bend { half: @half, amount: fraction(@swing * (pi * @progress).sin()) }
+}
+
+pub fn Motion.seconds(self) -> F64 { F64(@ticks) / F64(ticks_a_second) }
+
+pub fn Motion.obey(edit self, order: Order) {
+  // No order adds to the count. A new twang only starts it again.
+  claim @contacts == (if @twangs == old @twangs { old @contacts } else { 0 })
+
+  match order {
+    :arrange(setup) => @arrange(setup)
+    :pull(bend) => @pull(bend)
+    :release => @release()
+    :hush => @stop()
+  }
+}
+
+fn Motion.arrange(edit self, setup: Setup) {
+  @goal = setup.overhang
+  if setup.strip != @setup.strip { @stop() }
+  @setup = if @state == :swinging { setup.slid_to(@setup.overhang) } else { setup }
+}
+
+// A strip that's held is at the far point of its swing.
+fn Motion.pull(edit self, bend: Bend) {
+  @stop()
+  @state = :held
+  @half = bend.half
+  @progress = 0.5
+  @swing = bend.amount
+}
+
+fn Motion.release(edit self) {
+  if @state != :held { return }
+  if @swing < least_swing {
+    @stop()
+    return
+  }
+
+  @state = :swinging
+  @twangs += 1
+  @ticks = 0
+  @contacts = 0
+}
+
+fn Motion.stop(edit self) {
+  @state = :still
+  @half = :down
+  @progress = 0.0
+  @swing = 0.0
+  @setup = @setup.slid_to(@goal)
+}
+
+// Moves on by a tick, and returns the contact that it made with the desk, if any.
+pub fn Motion.step(edit self) -> Contact? {
+  // A contact is the strip coming down after it has been lifted. Each one is counted once.
+  claim (result is not none) == (old @half == :up and @half == :down)
+  claim @contacts == old @contacts + (if result is not none { 1 } else { 0 })
+  claim @twangs == old @twangs
+
+  if @state != :swinging { return none }
+  @ticks += 1
+  @slide()
+  pace = @pace()
+  progress = @progress + pace
+  if progress < 1.0 {
+    @progress = fraction(progress)
+    return none
+  }
+
+  ticks_ago = fraction((progress - 1.0) / pace)
+  @turn(ticks_ago)
+  if @half == :up { return none }
+
+  @contacts += 1
+  contact = Contact { swing: @swing, ticks_ago }
+  if @swing < least_swing { @stop() }
+  contact
+}
+
+fn Motion.slide(edit self) {
+  distance = @goal - @setup.overhang
+  if distance == 0.0 { return }
+  @setup =
+    @setup.slid_to(if distance.abs() < 1e-4 { @goal } else { @setup.overhang + distance * glide })
+}
+
+// The share of this half of the cycle that passes in a tick.
+fn Motion.pace(self) -> F64 { 2.0 * frequency(@setup, @half) * tick }
+
+// Begins the other half of the cycle. The strip is flat at this moment, so its swing can shrink
+// without a jump in its shape.
+fn Motion.turn(edit self, ticks_ago: Fraction) {
+  seconds = 0.5 / frequency(@setup, @half)
+  loss = fading(@setup) * seconds + (if @half == :up { slap_loss(@setup) } else { 0.0 })
+  @swing = fraction(@swing * (-loss).exp())
+  @half = if @half == :up { :down } else { :up }
+  @progress = fraction(ticks_ago * @pace())
+}
+
+// Putty deadens a strip, and more so where it's shaken more.
+fn fading(setup: Setup) -> F64 {
+  var rate = setup.strip.material.fading
+  if setup.putty is some(putty) {
+    rate += 0.03 * putty.grams * leverage(putty.place, setup.reach())
+  }
+
+  rate
+}
+
+// The more of the strip that lands on the desk, the more each slap takes out of it.
+fn slap_loss(setup: Setup) -> F64 { 0.002 + 0.014 * setup.hold / setup.reach() }

@@ -1,0 +1,84 @@
+import ./helpers { twanged }
+import ./pitch { pitch }
+import ./setup { Putty }
+import ./shape { height }
+import ./strips { Strip }
+
+fn run(edit strip: Motion, ticks: Int) {
+  for _ in 0..ticks { _ = strip.step() }
+}
+
+fn seconds_to_rest(setup: Setup) -> F64 {
+  var strip = twanged(setup)
+  while strip.state == :swinging { _ = strip.step() }
+  strip.seconds()
+}
+
+test "the strip slaps the desk once a cycle" {
+  setup = Setup { strip: each(Strip.all), overhang: each(60.0, 133.3) }
+  var moving = twanged(setup)
+  run(edit moving, ticks_a_second)
+  expect F64(moving.contacts).is_near(pitch(setup), 1.0)
+}
+
+test "it spends four times as long up when that length is twice as long" {
+  var strip = twanged(Setup { overhang: 60.0, hold: 60.0 })
+  var ticks_up = 0
+  for _ in 0..ticks_a_second {
+    _ = strip.step()
+    if strip.half == :up { ticks_up += 1 }
+  }
+
+  expect (F64(ticks_up) * tick).is_near(0.8, 0.01)
+}
+
+test "someone watching the gap at the desk's edge counts the same contacts" (
+  setup: Setup,
+  overhangs: [u8; 3],
+) {
+  var strip = twanged(setup)
+  var seen = 0, was_lifted = false
+  for overhang in overhangs {
+    for _ in 0..1000 {
+      _ = strip.step()
+      is_lifted = height(strip.setup, strip.bend(), 0.0) > 0.0
+      if was_lifted and not is_lifted { seen += 1 }
+      was_lifted = is_lifted
+    }
+
+    strip.obey(:arrange(setup.slid_to(F64(overhang))))
+  }
+
+  expect strip.contacts == seen
+}
+
+test "a slide glides to where it's sent, and doesn't jump there" {
+  var strip = twanged(Setup { overhang: 120.0 })
+  strip.obey(:arrange(Setup { overhang: 61.7 }))
+  run(edit strip, 48)
+  expect 110.0 < strip.setup.overhang < 120.0
+  run(edit strip, 12_000)
+  expect strip.setup.overhang == 61.7
+}
+
+test "a twang dies away, and sooner with putty on" {
+  strip = each(Strip.all)
+  bare = seconds_to_rest(Setup { strip })
+  expect 2.0 < bare < 10.0
+  expect seconds_to_rest(Setup { strip, putty: Putty { place: 12.0, grams: 30.0 } }) < bare
+}
+
+test "a strip that's barely pulled, or not pulled at all, isn't twanged" {
+  var strip = twanged(Setup {}, bend: Bend { amount: 0.001 })
+  strip.obey(:release)
+  expect strip.state == :still and strip.twangs == 0
+}
+
+test "catching the strip, or swapping it for another, stops it and keeps the count" {
+  order = each(Order.pull(Bend {}), Order.hush, Order.arrange(Setup { strip: :spoon }))
+  var strip = twanged(Setup {})
+  run(edit strip, 4800)
+  strip.obey(order)
+  run(edit strip, 4800)
+  expect strip.state != :swinging and strip.contacts == 4
+}
