@@ -157,4 +157,4 @@ fn fading(setup: Setup) -> F64 {
 }
 
 // The more of the strip that lands on the desk, the more each slap takes out of it.
-fn slap_loss(setup: Setup) -> F64 { 0.002 + 0.014 * setup.hold / setup.reach() }
+fn slap_loss(setup: Setup) -> F64 { 0.0015 + 0.008 * setup.hold / setup.reach() }

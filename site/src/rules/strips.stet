@@ -2,12 +2,13 @@
 // grams and times are in seconds. In those units a pascal needs no conversion.
 
 // `modulus` is Young's, in pascals, and `density` is in grams a cubic centimeter. `fading` is how
-// fast the material soaks up a swing, as the rate of an exponential decay.
-pub table Material | modulus: F64 | density: F64 | fading: F64 {
-  acrylic          | 3.2e9        | 1.19         | 0.95
-  beech            | 1.1e10       | 0.72         | 1.05
-  stainless        | 1.93e11      | 7.9          | 0.6
-  spring_steel     | 2.1e11       | 7.85         | 0.4
+// fast the material soaks up a swing, as the rate of an exponential decay. `ring` is how long its
+// overtones last, and `brightness` is how loud each of them is beside the one below.
+pub table Material | modulus: F64 | density: F64 | fading: F64 | ring: F64 | brightness: F64 {
+  acrylic          | 3.2e9        | 1.19         | 0.95        | 0.014     | 0.7
+  beech            | 1.1e10       | 0.72         | 1.05        | 0.008     | 0.55
+  stainless        | 1.93e11      | 7.9          | 0.6         | 0.08      | 0.65
+  spring_steel     | 2.1e11       | 7.85         | 0.4         | 0.06      | 0.85
 }
 
 // A spoon is a strip with a heavy bowl at its free end. `bowl` is the length of that.

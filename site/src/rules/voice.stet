@@ -1,0 +1,93 @@
+// Turns a strip's motion into sound. There are no recordings: a slap rings the desk and the
+// strip's overtones, and between slaps the swing itself hums through the wood.
+import math { pi }
+import ./motion { Contact, Motion, tick }
+import ./pitch { frequency }
+import ./resonator { Resonator, Tone }
+import ./setup { Setup, farthest_hold, within }
+
+// The desk knocks at the same frequencies whatever hits it.
+const desk_tones = [
+  Tone { hertz: 148.0, fade: 0.016, level: 0.20 },
+  Tone { hertz: 251.0, fade: 0.012, level: 0.26 },
+  Tone { hertz: 427.0, fade: 0.008, level: 0.26 },
+  Tone { hertz: 713.0, fade: 0.005, level: 0.24 },
+  Tone { hertz: 1180.0, fade: 0.0035, level: 0.20 },
+  Tone { hertz: 1960.0, fade: 0.002, level: 0.17 },
+  Tone { hertz: 3300.0, fade: 0.001, level: 0.14 },
+  Tone { hertz: 5600.0, fade: 0.0005, level: 0.10 },
+]
+
+// A clamped beam's overtones, as multiples of its lowest frequency. They rise as it slides in.
+const overtone_ratios = [6.267, 17.55, 34.39, 56.84, 84.91]
+
+const hum_level = 0.34
+
+pub type Voice {
+  desk: List<Resonator> = List.filled(desk_tones.size, Resonator()),
+  overtones: List<Resonator> = List.filled(overtone_ratios.size, Resonator()),
+  // The hum fades in and out, so that letting go or catching the strip doesn't click like a slap.
+  hum_wave: F64 = 0.0,
+  hum_volume: F64 = 0.0,
+  // It passes through two low-pass filters, or the corner where the strip lifts off would click
+  // too.
+  filters: [F64; 2] = [0.0, 0.0],
+  // The slow drift of the mix, which is taken out to keep it centered on zero.
+  drift: F64 = 0.0,
+}
+
+pub fn Voice.new() -> Voice { Voice {} }
+
+pub fn Voice.slap(edit self, setup: Setup, contact: Contact) {
+  // A finger that's close to the edge leaves little to slap with.
+  force = contact.swing.pow(0.75) * (0.12 + 0.88 * (setup.hold / farthest_hold).sqrt())
+  for i, tone in desk_tones { @desk[i].strike(tone, force, contact.ticks_ago) }
+  for i in 0..overtone_ratios.size {
+    @overtones[i].strike(overtone(setup, i), force, contact.ticks_ago)
+  }
+}
+
+fn overtone(setup: Setup, index: Int) -> Tone {
+  material = setup.strip.material
+  muffling = 1.0 + (setup.putty?.grams else 0.0) / 6.0
+
+  // A load drags the lowest frequency down, but has much less effect on the overtones.
+  bare = Setup { ..setup, putty: none, coin: none }
+  Tone {
+    hertz: frequency(bare, :down) * overtone_ratios[index],
+    fade: material.ring / muffling / (1.0 + 0.3 * F64(index)),
+    level: 0.26 * (material.brightness / muffling.sqrt()).powi(index),
+  }
+}
+
+pub fn Voice.next_sample(edit self, motion: Motion) -> F64 {
+  claim -1.0 <= result <= 1.0
+
+  var mix = @next_hum(motion)
+  for edit resonator in @desk { mix += resonator.next_sample() }
+  for edit resonator in @overtones { mix += resonator.next_sample() }
+  @drift += (mix - @drift) * tick / 0.01
+  soften(mix - @drift)
+}
+
+// The strip presses on the desk as it dips, and tugs at it more weakly as it lifts.
+fn Voice.next_hum(edit self, motion: Motion) -> F64 {
+  is_swinging = motion.state == :swinging
+  if is_swinging {
+    @hum_wave = (pi * motion.progress).sin() * (if motion.half == :down { -1.0 } else { 0.45 })
+  }
+
+  target = if is_swinging { hum_level * motion.swing } else { 0.0 }
+  @hum_volume += (target - @hum_volume) * tick / 0.006
+
+  var hum = @hum_wave * @hum_volume
+  for edit filtered in @filters {
+    filtered += (hum - filtered) * tick / 0.0004
+    hum = filtered
+  }
+
+  hum
+}
+
+// Rounds off the loudest peaks, which would otherwise be clipped.
+fn soften(sample: F64) -> F64 { within(sample / (1.0 + sample * sample).sqrt(), -1.0, 1.0) }
