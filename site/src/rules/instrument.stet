@@ -18,7 +18,9 @@ pub fn Instrument.fill(edit self, edit block: [F32]) {
   claim Voice.slap.calls.size == @motion.contacts - old @motion.contacts
 
   for edit sample in block {
-    if @motion.step() is some(contact) { @voice.slap(@motion.setup, contact) }
+    impacts = @motion.step()
+    if impacts.contact is some(contact) { @voice.slap(@motion.setup, contact) }
+    if impacts.clink is some(hardness) { @voice.clink(hardness) }
     sample = F32(@voice.next_sample(@motion))
   }
 }

@@ -2,7 +2,7 @@
 import ./helpers { full_pull, twanged }
 import ./motion { ticks_a_second }
 import ./pitch { pitch }
-import ./setup { Setup }
+import ./setup { Putty, Setup }
 import ./strips { Strip }
 
 fn record(edit instrument: Instrument, seconds: F64) -> List<F64> {
@@ -86,4 +86,24 @@ test "any twang can be heard, isn't clipped, and falls silent when it's stopped"
   instrument.obey([:hush])
   _ = record(edit instrument, 0.5)
   expect loudest(record(edit instrument, 0.02)) < 0.002
+}
+
+// How much of a sound is made of high frequencies.
+fn brightness(setup: Setup) -> F64 {
+  var instrument = Instrument(twanged(setup))
+  samples = record(edit instrument, 0.5)
+  var change = 0.0, size = 0.0
+  for i in 1..samples.size {
+    change += (samples[i] - samples[i - 1]).powi(2)
+    size += samples[i].powi(2)
+  }
+
+  change / size
+}
+
+test "a coin makes the buzz brighter, and putty makes it duller" {
+  bare = Setup { strip: each(Strip.all) }
+  expect brightness(Setup { ..bare, coin: 50.0 }) > brightness(bare) * 1.5
+  expect brightness(Setup { ..bare, putty: Putty { place: 20.0, grams: 15.0 } })
+    < brightness(bare) / 1.5
 }

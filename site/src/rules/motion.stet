@@ -1,9 +1,10 @@
 // A strip's motion, one tick at a time. The same ticks make the sound, count the slaps and play
 // back in slow motion, so those three can't disagree.
-import math { pi }
-import ./pitch { Half, frequency, leverage }
-import ./setup { Setup }
-import ./shape { Bend, Fraction, fraction }
+import math { pi, tau }
+import ./coin { Coin, Shaking }
+import ./pitch { Half, frequency, leverage, pitch }
+import ./setup { Place, Setup }
+import ./shape { Bend, Fraction, fraction, height }
 
 // There's one tick for each sample of sound.
 pub const ticks_a_second = 48_000
@@ -24,6 +25,9 @@ pub type Order = arrange(Setup) | pull(Bend) | release | hush
 // The strip meeting the desk. `ticks_ago` places that moment between two ticks.
 pub data Contact { swing: Fraction, ticks_ago: Fraction }
 
+// What happened in a tick. A clink is the coin landing on the strip, so it isn't a contact.
+pub data Impacts { contact: Contact? = none, clink: Fraction? = none }
+
 pub type Motion {
   pub readonly setup: Setup,
   pub readonly state: State = :still,
@@ -32,11 +36,13 @@ pub type Motion {
   pub readonly progress: Fraction = 0.0,
   // The size of the swing, as a share of the largest.
   pub readonly swing: Fraction = 0.0,
+  pub readonly coin: Coin = Coin(),
   // How many times the strip has been let go.
   pub readonly twangs: Int = 0,
   // These are counted from the latest of those.
   pub readonly ticks: Int = 0,
   pub readonly contacts: Int = 0,
+  pub readonly clinks: Int = 0,
   // The overhang that the strip is sliding toward.
   goal: F64,
 }
@@ -66,6 +72,7 @@ pub fn Motion.obey(edit self, order: Order) {
 fn Motion.arrange(edit self, setup: Setup) {
   @goal = setup.overhang
   if setup.strip != @setup.strip { @stop() }
+  if setup.coin is none { @coin = Coin() }
   @setup = if @state == :swinging { setup.slid_to(@setup.overhang) } else { setup }
 }
 
@@ -89,6 +96,7 @@ fn Motion.release(edit self) {
   @twangs += 1
   @ticks = 0
   @contacts = 0
+  @clinks = 0
 }
 
 fn Motion.stop(edit self) {
@@ -96,19 +104,27 @@ fn Motion.stop(edit self) {
   @half = :down
   @progress = 0.0
   @swing = 0.0
+  @coin = Coin()
   @setup = @setup.slid_to(@goal)
 }
 
-// Moves on by a tick, and returns the contact that it made with the desk, if any.
-pub fn Motion.step(edit self) -> Contact? {
+// Moves on by a tick.
+pub fn Motion.step(edit self) -> Impacts {
   // A contact is the strip coming down after it has been lifted. Each one is counted once.
-  claim (result is not none) == (old @half == :up and @half == :down)
-  claim @contacts == old @contacts + (if result is not none { 1 } else { 0 })
+  claim (result.contact is not none) == (old @half == :up and @half == :down)
+  claim @contacts == old @contacts + (if result.contact is not none { 1 } else { 0 })
   claim @twangs == old @twangs
 
-  if @state != :swinging { return none }
+  if @state != :swinging { return Impacts {} }
   @ticks += 1
   @slide()
+  place = @setup.coin else return Impacts { contact: @swing_on() }
+  height_before = @height_at(place)
+  contact = @swing_on()
+  Impacts { contact, clink: @shake_coin(place, height_before) }
+}
+
+fn Motion.swing_on(edit self) -> Contact? {
   pace = @pace()
   progress = @progress + pace
   if progress < 1.0 {
@@ -124,6 +140,21 @@ pub fn Motion.step(edit self) -> Contact? {
   contact = Contact { swing: @swing, ticks_ago }
   if @swing < least_swing { @stop() }
   contact
+}
+
+fn Motion.height_at(self, place: Place) -> F64 { height(@setup, @bend(), @setup.overhang - place) }
+
+fn Motion.shake_coin(edit self, place: Place, height_before: F64) -> Fraction? {
+  if @state != :swinging { return none }
+  highest = height(@setup, Bend { half: :up, amount: @swing }, @setup.overhang - place)
+  hardness = try @coin.step(Shaking {
+    speed: (@height_at(place) - height_before) / tick,
+    top_speed: tau * frequency(@setup, :up) * highest,
+    hertz: pitch(@setup),
+  })
+
+  @clinks += 1
+  fraction(hardness * @swing * leverage(place, @setup.reach()).pow(0.2))
 }
 
 fn Motion.slide(edit self) {
@@ -146,13 +177,14 @@ fn Motion.turn(edit self, ticks_ago: Fraction) {
   @progress = fraction(ticks_ago * @pace())
 }
 
-// Putty deadens a strip, and more so where it's shaken more.
+// A load deadens a strip, and more so where it's shaken more.
 fn fading(setup: Setup) -> F64 {
   var rate = setup.strip.material.fading
   if setup.putty is some(putty) {
     rate += 0.03 * putty.grams * leverage(putty.place, setup.reach())
   }
 
+  if setup.coin is some(place) { rate += 0.6 * leverage(place, setup.reach()) }
   rate
 }
 

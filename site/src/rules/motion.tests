@@ -82,3 +82,32 @@ test "catching the strip, or swapping it for another, stops it and keeps the cou
   run(edit strip, 4800)
   expect strip.state != :swinging and strip.contacts == 4
 }
+
+test "a coin rattles on the strip, stays near it, and ends up lying on it" {
+  setup = Setup { strip: each(Strip.all), overhang: each(60.0, 140.0), coin: each(12.0, 50.0) }
+  var strip = twanged(setup)
+  var highest_hop = 0.0
+  while strip.state == :swinging {
+    _ = strip.step()
+    highest_hop = max(highest_hop, strip.coin.hop)
+  }
+
+  expect strip.contacts / 2 < strip.clinks < strip.contacts * 4
+  expect 0.1 < highest_hop < 80.0 and strip.coin.hop == 0.0
+}
+
+test "a coin behind the finger lies still" {
+  var strip = twanged(Setup { overhang: 60.0, hold: 20.0, coin: 90.0 })
+  run(edit strip, ticks_a_second)
+  expect strip.clinks == 0 and strip.coin.hop == 0.0
+}
+
+test "moving the coin in the middle of a twang doesn't launch it" {
+  var strip = twanged(Setup { coin: 120.0 })
+  run(edit strip, 700)
+  strip.obey(:arrange(Setup { coin: 12.0 }))
+  for _ in 0..ticks_a_second {
+    _ = strip.step()
+    expect strip.coin.hop < 80.0
+  }
+}

@@ -21,11 +21,19 @@ const desk_tones = [
 // A clamped beam's overtones, as multiples of its lowest frequency. They rise as it slides in.
 const overtone_ratios = [6.267, 17.55, 34.39, 56.84, 84.91]
 
+const coin_tones = [
+  Tone { hertz: 2870.0, fade: 0.003, level: 0.22 },
+  Tone { hertz: 5310.0, fade: 0.022, level: 0.2 },
+  Tone { hertz: 8140.0, fade: 0.035, level: 0.15 },
+  Tone { hertz: 11_900.0, fade: 0.02, level: 0.09 },
+]
+
 const hum_level = 0.34
 
 pub type Voice {
   desk: List<Resonator> = List.filled(desk_tones.size, Resonator()),
   overtones: List<Resonator> = List.filled(overtone_ratios.size, Resonator()),
+  coin: List<Resonator> = List.filled(coin_tones.size, Resonator()),
   // The hum fades in and out, so that letting go or catching the strip doesn't click like a slap.
   hum_wave: F64 = 0.0,
   hum_volume: F64 = 0.0,
@@ -47,6 +55,10 @@ pub fn Voice.slap(edit self, setup: Setup, contact: Contact) {
   }
 }
 
+pub fn Voice.clink(edit self, hardness: F64) {
+  for i, tone in coin_tones { @coin[i].strike(tone, hardness.pow(0.6), 0.0) }
+}
+
 fn overtone(setup: Setup, index: Int) -> Tone {
   material = setup.strip.material
   muffling = 1.0 + (setup.putty?.grams else 0.0) / 6.0
@@ -66,6 +78,7 @@ pub fn Voice.next_sample(edit self, motion: Motion) -> F64 {
   var mix = @next_hum(motion)
   for edit resonator in @desk { mix += resonator.next_sample() }
   for edit resonator in @overtones { mix += resonator.next_sample() }
+  for edit resonator in @coin { mix += resonator.next_sample() }
   @drift += (mix - @drift) * tick / 0.01
   soften(mix - @drift)
 }
