@@ -1,5 +1,4 @@
 import ./setup { Putty, PuttyGrams, Place }
-import ./strips { Strip }
 
 // The textbook's exact answer for a bare cantilever, in SI units.
 fn textbook_hertz(modulus: F64, density: F64, thickness: F64, length: F64) -> F64 {

@@ -7,8 +7,8 @@ import ./strips { Strip, bowl_depth }
 // The tip can be pulled down by this share of the overhang.
 const deepest_dip = 0.24
 
-const desk_segments = 8
-const air_segments = 48
+const desk_segments = 48
+const air_segments = 72
 
 pub type Fraction = F64 where 0.0 <= it <= 1.0
 
@@ -72,11 +72,12 @@ pub fn underside(setup: Setup, bend: Bend) -> List<Point> {
   claim result[0].x == setup.overhang - setup.strip.length
   claim result[result.size - 1].x == setup.overhang
 
-  var on_desk: List<Point> = [point_under(setup, bend, setup.overhang - setup.strip.length)]
-  for i in reverse 1..=desk_segments {
+  tail = setup.overhang - setup.strip.length
+  var on_desk: List<Point> = [point_under(setup, bend, tail)]
+  for i in reverse 1..desk_segments {
     invariant every point in on_desk { point.y >= 0.0 }
 
-    on_desk.push(point_under(setup, bend, -setup.hold * F64(i) / F64(desk_segments)))
+    on_desk.push(point_under(setup, bend, tail * F64(i) / F64(desk_segments)))
   }
 
   var in_air = List<Point>()
