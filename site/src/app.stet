@@ -1,4 +1,6 @@
 import ./state/desk
+import ./views/controls { Controls }
+import ./views/readouts { Readouts }
 import ./views/scene { Scene }
 
 view Page() {
@@ -11,7 +13,9 @@ view Page() {
     </header>
     <section class="board" aria-label="The desk">
       <Scene/>
+      <Readouts/>
       <button class="twang" on.click={desk.twang()}>"Twang"</button>
     </section>
+    <Controls/>
   </main>
 }

@@ -1,0 +1,19 @@
+import test_tabs { BrowserTab, css, open_tab, wait }
+
+// Long enough for an order to reach the strip and be drawn.
+pub fn settle() { wait(50ms) }
+
+pub fn open_desk() -> BrowserTab { open_tab("/") }
+
+pub fn set_slider(tab: BrowserTab, label: Str, amount: Str) {
+  tab.type(label, amount)
+  settle()
+}
+
+pub fn pitch_shown(tab: BrowserTab) -> Text { tab.texts(css(".pitch .figure"))[0] }
+
+pub fn slaps_shown(tab: BrowserTab) -> Int {
+  tab.texts(css(".slaps .figure"))[0].replace(",", "").to_int() else panic("it isn't a count")
+}
+
+pub fn is_buzzing(tab: BrowserTab) -> Bool { tab.count(css(".blur")) == 1 }

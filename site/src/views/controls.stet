@@ -1,0 +1,71 @@
+// The controls under the desk.
+import ../rules/setup { farthest_hold, nearest_hold }
+import ../rules/strips { Strip }
+import ../state/desk
+
+pub view Controls() {
+  <div class="controls">
+    <Things/>
+    <Lengths/>
+  </div>
+}
+
+view Things() {
+  <section class="card" aria-label="What to twang">
+    <h2>"What to twang"</h2>
+    <div class="choices">
+      for strip in Strip.all {
+        <button
+          aria-pressed={strip == desk.arranged.strip}
+          on.click={desk.arrange(desk.arranged.with_strip(strip))}
+        >
+          <span class="swatch {strip.name}"></span>
+          {strip.label}
+        </button>
+      }
+    </div>
+  </section>
+}
+
+view Lengths() {
+  live setup = desk.arranged
+
+  <section class="card" aria-label="Where to hold it">
+    <h2>"Where to hold it"</h2>
+    <Slider
+      label="Over the edge"
+      unit="mm"
+      amount={@setup.overhang}
+      least={@setup.strip.shortest()}
+      most={@setup.strip.longest()}
+      on.slide={desk.slide_to(value)}
+    />
+    <Slider
+      label="Finger from the edge"
+      unit="mm"
+      amount={@setup.hold}
+      least={nearest_hold}
+      most={farthest_hold}
+      on.slide={desk.arrange(desk.arranged.held_at(value))}
+    />
+  </section>
+}
+
+view Slider(label: Str, unit: Str, amount: F64, least: F64, most: F64, on.slide: F64) {
+  live shown = "{amount.to_fixed(1)} {unit}"
+
+  <label class="slider">
+    <span>{label}</span>
+    <span class="amount" aria-hidden="true">{@shown}</span>
+    <input
+      type="range"
+      aria-label={label}
+      aria-valuetext={@shown}
+      min={least}
+      max={most}
+      step="any"
+      value={amount}
+      on.input={on.slide(value)}
+    />
+  </label>
+}
