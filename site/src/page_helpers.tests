@@ -1,9 +1,16 @@
-import test_tabs { BrowserTab, css, open_tab, wait }
+import test_tabs { BrowserTab, css, open_blank_tab, wait }
 
 // Long enough for an order to reach the strip and be drawn.
 pub fn settle() { wait(50ms) }
 
-pub fn open_desk() -> BrowserTab { open_tab("/") }
+// The audio thread keeps real time, and a test's clock doesn't. With the sound off, the page moves
+// the strip by the test's clock.
+pub fn open_desk() -> BrowserTab {
+  tab = open_blank_tab()
+  tab.store(:local, "sound", "false")
+  tab.visit("/")
+  tab
+}
 
 pub fn set_slider(tab: BrowserTab, label: Str, amount: Str) {
   tab.type(label, amount)

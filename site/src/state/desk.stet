@@ -1,15 +1,25 @@
 // What's on the desk now, and the orders that are on their way to it.
+import browser
+import sound
+import worker { Kept }
+import ./speaker
+import ../rules/instrument { Instrument }
 import ../rules/motion { Motion, Order, ticks_a_second }
 import ../rules/setup { Setup }
 import ../rules/shape { Bend }
 
 const flick = Bend { half: :down, amount: 0.9 }
 
+// A browser may say that it's playing while its device takes no samples. After this many seconds of
+// that, the twang goes on in silence.
+const longest_stall = 0.4
+
 // What the player has asked for. A swinging strip takes a moment to glide there.
 pub var arranged = Setup {}
 
 pub var strip = Motion(Setup {})
 var orders: List<Order> = []
+var last_frame = 0.0
 
 live is_busy = @strip.state == :swinging or not @orders.is_empty()
 
@@ -22,24 +32,76 @@ pub fn slide_to(overhang: F64) { arrange(@arranged.slid_to(overhang)) }
 
 pub fn twang() { @orders.extend([:pull(flick), :release]) }
 
+// The strip moves on the audio thread whenever there's sound, and the page only watches. So the
+// count that's shown comes from the very ticks that were heard.
 task keep_time {
-  run while @is_busy
+  restart on speaker.is_wanted
 
-  var last_frame = await Window.next_frame()
+  if speaker.is_wanted {
+    await play_aloud()
+    speaker.give_up()
+  }
+
+  loop { move_silently(await next_busy_frame()) }
+}
+
+// This returns only if the browser can't make sound.
+fn play_aloud() {
+  context = speaker.open() else return
+  var (node, instrument) =
+    await sound.keep(context, () => Instrument(Motion(Setup {})), Instrument.fill) else return
+
+  var is_aloud = false, stalled_for = 0.0
   loop {
-    now = await Window.next_frame()
-    advance((now - last_frame) / 1000.0)
-    last_frame = now
+    seconds = await next_busy_frame()
+    if @strip.state != :swinging { stalled_for = 0.0 }
+    was_aloud = replace(edit is_aloud, context.state == :running and stalled_for < longest_stall)
+    if is_aloud {
+      if not was_aloud { node.connect(context.destination) }
+      ticks_before = @strip.ticks
+      await move_aloud(edit instrument, starts_afresh: not was_aloud)
+      stalled_for = if @strip.ticks == ticks_before { stalled_for + min(seconds, 0.1) } else { 0.0 }
+    } else {
+      // If the audio thread came back to life, it would play slaps that are no longer counted.
+      if was_aloud { node.disconnect() }
+
+      // A twang waits for a speaker that's waking up, so that its first slaps aren't lost.
+      move_silently(if speaker.wake.running { 0.0 } else { seconds })
+    }
   }
 }
 
-fn advance(seconds: F64) {
-  var moved = @strip
+fn move_aloud(edit instrument: Kept<Instrument>, starts_afresh: Bool) {
+  (latest, sent) = (@strip, @orders)
+  moved = await instrument.run((edit it) => {
+    if starts_afresh { it = Instrument(latest) }
+    it.obey(sent)
+    it.motion
+  })
+
+  report(moved, sent.size)
+}
+
+// Waits until there's something to do, and returns the seconds since the frame before.
+fn next_busy_frame() -> F64 {
+  await until @is_busy
+  now = await Window.next_frame()
+  (now - replace(edit @last_frame, now)) / 1000.0
+}
+
+fn move_silently(seconds: F64) {
+  var moved = copy @strip
 
   // A hidden tab gets no frames, so a long gap counts as a short one.
   ticks = (seconds * F64(ticks_a_second)).round().to_int_clamped(0, ticks_a_second / 4)
   for _ in 0..ticks { _ = moved.step() }
   for order in @orders { moved.obey(order) }
-  @orders.clear()
+  report(moved, @orders.size)
+}
+
+// Orders stay in the queue until they're known to have been obeyed, so none is lost if the sound is
+// switched off while they're on their way.
+fn report(moved: Motion, obeyed: Size) {
+  @orders.remove_range(0, obeyed)
   @strip = moved
 }

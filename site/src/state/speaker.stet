@@ -1,0 +1,34 @@
+// The browser's sound, and whether the player wants it.
+import browser
+import storage
+import ../rules/motion { ticks_a_second }
+
+live choice = storage.slot("sound", true, shows_notice: false)
+pub live is_wanted = @choice.value
+
+pub var is_missing = false
+var audio: AudioContext? = none
+
+pub fn switch() { @choice.set(not @is_wanted) }
+
+// The context is made early, so that the first twang doesn't have to wait for it.
+pub fn open() -> AudioContext? {
+  if @audio is none and window.supports("AudioContext") {
+    @audio = AudioContext(sample_rate: ticks_a_second) catch _ { return none }
+  }
+
+  @audio
+}
+
+pub fn give_up() { @is_missing = true }
+
+// A browser keeps a page silent until it's been clicked or typed in, so each of those calls this.
+pub action wake() {
+  restart if running
+
+  context = @audio else return
+  if not @is_wanted or context.state == :running { return }
+
+  // A browser that still isn't ready to allow sound never answers.
+  await race(() => await context.resume(), () => await sleep(500ms)) catch _ {}
+}

@@ -1,0 +1,157 @@
+#!/usr/bin/env node
+// Plays the built page in Chromium, in real time, and records what it sends to the speakers. A page
+// test can't do this, because its clock is simulated and the audio thread's isn't.
+import assert from "node:assert/strict"
+import { spawn } from "node:child_process"
+import { once } from "node:events"
+import { mkdtemp, readFile, rm } from "node:fs/promises"
+import { createServer } from "node:http"
+import { tmpdir } from "node:os"
+import { extname, join } from "node:path"
+import { setTimeout as sleep } from "node:timers/promises"
+
+const types = { ".html": "text/html", ".js": "text/javascript", ".mjs": "text/javascript" }
+
+const recorder = `registerProcessor("recorder", class extends AudioWorkletProcessor {
+  process([[samples]]) { if (samples) this.port.postMessage(samples); return true }
+})`
+
+// This runs in the page before its own script does, and copies whatever is played.
+function tapSpeakers() {
+  window.heard = []
+  window.AudioContext = class extends AudioContext {
+    constructor(options) {
+      super(options)
+      const bus = new GainNode(this)
+      bus.connect(this.destination)
+      this.audioWorklet.addModule("/recorder.js").then(() => {
+        const tap = new AudioWorkletNode(this, "recorder")
+        tap.port.onmessage = ({ data }) => heard.push(...data)
+        bus.connect(tap).connect(super.destination)
+        window.isTapped = true
+      })
+      Object.defineProperty(this, "destination", { value: bus })
+    }
+  }
+}
+
+// A slap is a sharp corner in the wave, far sharper than any in the few milliseconds before it.
+function countSlaps(samples) {
+  const peaks = []
+  for (let i = 2; i < samples.length; i++) {
+    const corner = Math.abs(samples[i] - 2 * samples[i - 1] + samples[i - 2])
+    peaks[Math.floor(i / 48)] = Math.max(peaks[Math.floor(i / 48)] ?? 0, corner)
+  }
+  let count = 0, last = 0
+  for (let i = 4; i < peaks.length; i++) {
+    if (i > last + 4 && peaks[i] > Math.max(1e-4, 2 * Math.max(...peaks.slice(i - 4, i)))) {
+      count += 1
+      last = i
+    }
+  }
+  return count
+}
+
+async function serveSite() {
+  const server = createServer(async (request, response) => {
+    const path = request.url === "/" ? "/index.html" : request.url
+    const body = path === "/recorder.js"
+      ? recorder
+      : await readFile(join(process.env.SITE, path)).catch(() => null)
+    response.writeHead(body ? 200 : 404, { "content-type": types[extname(path)] ?? "text/plain" })
+    response.end(body)
+  })
+  await once(server.listen(0, "127.0.0.1"), "listening")
+  return server
+}
+
+// Returns a function that sends Chromium a DevTools command and waits for its answer.
+function connectTo(chromium) {
+  const waiting = []
+  let unread = ""
+  chromium.stdio[4].on("data", chunk => {
+    const messages = (unread + chunk).split("\0")
+    unread = messages.pop()
+    for (const message of messages.map(text => JSON.parse(text))) waiting[message.id]?.(message.result)
+  })
+  return (method, params, sessionId) => new Promise(resolve => {
+    const id = waiting.push(resolve) - 1
+    chromium.stdio[3].write(JSON.stringify({ id, method, params, sessionId }) + "\0")
+  })
+}
+
+async function openPage(send, url) {
+  const { targetId } = await send("Target.createTarget", { url: "about:blank" })
+  const { sessionId } = await send("Target.attachToTarget", { targetId, flatten: true })
+  const command = (method, params) => send(method, params, sessionId)
+  const read = async expression =>
+    (await command("Runtime.evaluate", { expression, returnByValue: true })).result.value
+  const until = async condition => {
+    for (let tries = 0; !await read(`!!(${condition})`); tries++) {
+      assert(tries < 1000, `The page never got to: ${condition}`)
+      await sleep(20)
+    }
+  }
+  const click = async label => {
+    const { x, y } = await read(`[...document.querySelectorAll("button")]
+      .find(button => button.textContent === "${label}").getBoundingClientRect().toJSON()`)
+    for (const type of ["mousePressed", "mouseReleased"]) {
+      await command("Input.dispatchMouseEvent", { type, x: x + 15, y: y + 15, button: "left", clickCount: 1 })
+    }
+  }
+  await command("Page.enable")
+  await command("Page.addScriptToEvaluateOnNewDocument", { source: `(${tapSpeakers})()` })
+  await command("Page.navigate", { url })
+  await until("window.isTapped")
+  return { read, until, click }
+}
+
+// Twangs the ruler, does `meanwhile`, and waits for the sound to die away.
+async function twang(page, meanwhile = async () => {}) {
+  await page.read("heard.length = 0")
+  await page.click("Twang")
+  await page.until(`document.querySelector(".blur")`)
+  await meanwhile()
+  await page.until(`!document.querySelector(".blur")`)
+  await sleep(500)
+  return {
+    counted: Number(await page.read(`document.querySelector(".slaps .figure").textContent`)),
+    heard: countSlaps(await page.read("heard")),
+  }
+}
+
+async function check(page) {
+  const first = await twang(page)
+  assert(first.counted > 100)
+  assert.equal(first.heard, first.counted, "every slap of the very first twang is heard")
+
+  const muted = await twang(page, () => page.click("Sound is on"))
+  assert.equal(muted.counted, first.counted, "the count carries on when the sound goes off")
+  assert(muted.heard < muted.counted)
+  assert.deepEqual(await twang(page), { counted: first.counted, heard: 0 })
+
+  const unmuted = await twang(page, () => page.click("Sound is off"))
+  assert.equal(unmuted.counted, first.counted, "the count carries on when the sound comes back")
+  assert.deepEqual(await twang(page), first)
+  console.log(`${first.heard} slaps were heard, and ${first.counted} were counted.`)
+}
+
+const server = await serveSite()
+const profile = await mkdtemp(join(tmpdir(), "listen-"))
+const chromium = spawn(
+  process.env.CHROME_PATH ?? "chromium",
+  ["--headless", "--no-sandbox", "--mute-audio", "--remote-debugging-pipe", "--window-size=1280,900",
+    "--autoplay-policy=document-user-activation-required", `--user-data-dir=${profile}`],
+  { stdio: ["ignore", "ignore", "ignore", "pipe", "pipe"] },
+)
+const send = connectTo(chromium)
+const deadline = setTimeout(() => { chromium.kill(); throw new Error("The page got stuck.") }, 120_000)
+try {
+  await check(await openPage(send, `http://127.0.0.1:${server.address().port}/`))
+} finally {
+  send("Browser.close")
+  await once(chromium, "exit")
+  clearTimeout(deadline)
+  server.close()
+  await rm(profile, { recursive: true, force: true, maxRetries: 5 })
+}
