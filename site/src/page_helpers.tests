@@ -1,5 +1,7 @@
 import test_tabs { BrowserTab, css, open_blank_tab, wait }
 
+pub const scene = css(".scene")
+
 // Long enough for an order to reach the strip and be drawn.
 pub fn settle() { wait(50ms) }
 
@@ -24,3 +26,7 @@ pub fn slaps_shown(tab: BrowserTab) -> Int {
 }
 
 pub fn is_buzzing(tab: BrowserTab) -> Bool { tab.count(css(".blur")) == 1 }
+
+pub fn amount_of(tab: BrowserTab, slider: Str) -> F64 {
+  tab.value(slider).to_float() else panic("it isn't a number")
+}

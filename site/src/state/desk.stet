@@ -21,6 +21,10 @@ pub var strip = Motion(Setup {})
 var orders: List<Order> = []
 var last_frame = 0.0
 
+// How far the strip has ever been slid in while it was swinging.
+var slid_in = 0.0
+pub live has_swooped = @slid_in > 20.0
+
 live is_busy = @strip.state == :swinging or not @orders.is_empty()
 
 pub fn arrange(wanted: Setup) {
@@ -28,7 +32,17 @@ pub fn arrange(wanted: Setup) {
   @orders.push(:arrange(wanted))
 }
 
-pub fn slide_to(overhang: F64) { arrange(@arranged.slid_to(overhang)) }
+pub fn slide_to(overhang: F64) {
+  if @strip.state == :swinging and overhang < @arranged.overhang {
+    @slid_in += @arranged.overhang - overhang
+  }
+
+  arrange(@arranged.slid_to(overhang))
+}
+
+pub fn pull(bend: Bend) { @orders.push(:pull(bend)) }
+pub fn release() { @orders.push(:release) }
+pub fn hush() { @orders.push(:hush) }
 
 pub fn twang() { @orders.extend([:pull(flick), :release]) }
 

@@ -2,25 +2,77 @@
 import ./drawing { coordinates, project, scene_height, scene_left, scene_top, scene_width }
 import ./room { Desk, Hand }
 import ./strip_art { Blur, StripArt }
+import ../rules/shape { Point }
 import ../state/desk
+import ../state/pointers { Part }
+
+fn point_of(event: PointerEvent) -> Point {
+  scale = scene_width / event.width
+  Point { x: scene_left + event.x * scale, y: scene_top + event.y * scale }
+}
 
 pub view Scene() {
   live setup = desk.strip.setup
+
+  // A part notes that it was pressed, and then the event bubbles up to the scene, which knows
+  // where.
+  var pressed: Part? = none
+
+  fn press(event: PointerEvent) {
+    part = replace(edit @pressed, none) else return
+    if event.button == 0 { pointers.press(event.id, part, point_of(event)) }
+  }
 
   <svg
     class="scene"
     viewBox="{scene_left} {scene_top} {scene_width} {scene_height}"
     role="img"
     aria-label="{@setup.strip.label} over the edge of a desk"
+    on.pointerdown={press(event)}
+    on.pointermove={pointers.move(event.id, point_of(event))}
+    on.pointerup={pointers.lift(event.id)}
+    on.pointercancel={pointers.cancel(event.id)}
   >
     <Desk/>
+    <Hint/>
     if desk.strip.state == :swinging { <Blur setup={@setup} swing={desk.strip.swing}/> }
     <StripArt setup={@setup} bend={desk.strip.bend()}/>
+    <rect
+      class="zone shaft"
+      x={scene_left}
+      y="-28"
+      width={-scene_left}
+      height="70"
+      on.pointerdown={@pressed = :shaft}
+    />
+    <rect
+      class="zone free-end"
+      y="-55"
+      width={@setup.overhang + 30.0}
+      height="105"
+      on.pointerdown={@pressed = :free_end}
+    />
     <g
       class="hand"
       transform="translate({coordinates(project(-@setup.hold, @setup.strip.thickness, 0.0))})"
+      on.pointerdown={@pressed = :finger}
     >
       <Hand/>
     </g>
   </svg>
+}
+
+// Chalk on the board shows the next thing to try, until the player has made the swoop.
+view Hint() {
+  if desk.strip.twangs == 0 {
+    <g class="hint" transform="translate({min(desk.strip.setup.overhang, 160.0)} 0)">
+      <path d="M-4 14q3 14 0 30m-5 -7l5 7l6 -6"/>
+      <text x="-4" y="60">"pull down and let go"</text>
+    </g>
+  } else if not desk.has_swooped {
+    <g class="hint">
+      <path d="M130 58q-35 4 -70 0m7 -4l-7 4l7 6"/>
+      <text x="88" y="78">"drag it in while it buzzes"</text>
+    </g>
+  }
 }

@@ -1,0 +1,82 @@
+// What each pointer is doing to the things on the desk. Points are in the scene's millimeters, with
+// y running down the screen.
+import ./desk
+import ../rules/pitch { Half }
+import ../rules/shape { Bend, Point, fraction, travel }
+
+// A press that moves less than this is a tap.
+const tap_distance = 4.0
+
+// A short strip bends so little that a pointer couldn't control it at its true size.
+const shortest_pull = 22.0
+
+// When a pull goes this far past a full bend, the tip slips off.
+const slips_at = 1.3
+
+pub type Part = free_end | shaft | finger
+
+type Grip =
+  // The free end can be tapped, pulled or slid, and the first movement says which.
+  | undecided(from: Point)
+  | pulling(from_y: F64)
+  | sliding(offset: F64)
+  | holding(offset: F64)
+
+var grips = Map<Int, Grip>()
+
+pub fn press(pointer: Int, part: Part, at: Point) {
+  @grips[pointer] = match part {
+    :free_end => :undecided(at)
+    :shaft => sliding_from(at)
+    :finger => :holding(desk.arranged.hold + at.x)
+  }
+}
+
+fn sliding_from(at: Point) -> Grip { :sliding(desk.arranged.overhang - at.x) }
+
+pub fn move(pointer: Int, to: Point) {
+  if @grips.get(pointer) is some(:undecided(from)) { @grips[pointer] = decide(from, to) }
+  match @grips.get(pointer) else return {
+    :undecided(_) => {}
+    :pulling(from_y) => pull(pointer, to.y - from_y, to)
+    :sliding(offset) => desk.slide_to(to.x + offset)
+    :holding(offset) => desk.arrange(desk.arranged.held_at(offset - to.x))
+  }
+}
+
+fn decide(from: Point, to: Point) -> Grip {
+  (across, down) = ((to.x - from.x).abs(), (to.y - from.y).abs())
+  if max(across, down) < tap_distance { return :undecided(from) }
+  if across > 1.5 * down { sliding_from(from) } else { :pulling(from.y) }
+}
+
+// Once the tip has slipped off, the same drag slides the strip. So one stroke can make the swoop.
+fn pull(pointer: Int, distance: F64, at: Point) {
+  half = if distance >= 0.0 { Half.down } else { Half.up }
+  share = distance.abs() / max(travel(desk.arranged, half), shortest_pull)
+  desk.pull(Bend { half, amount: fraction(share) })
+  if share > slips_at {
+    desk.release()
+    @grips[pointer] = sliding_from(at)
+  }
+}
+
+pub fn lift(pointer: Int) {
+  match @grips.swap_remove(pointer) else return {
+    :undecided(_) => desk.twang()
+    :pulling(_) => desk.release()
+    else => {}
+  }
+}
+
+// An interrupted pull eases the strip back, without a twang.
+pub fn cancel(pointer: Int) {
+  if @grips.swap_remove(pointer) is some(:pulling(_)) { desk.hush() }
+}
+
+task let_go_on_leaving {
+  loop {
+    await Window.wait_for(["blur"])
+    for pointer in @grips.keys() { cancel(pointer) }
+  }
+}
