@@ -30,3 +30,13 @@ pub fn is_buzzing(tab: BrowserTab) -> Bool { tab.count(css(".blur")) == 1 }
 pub fn amount_of(tab: BrowserTab, slider: Str) -> F64 {
   tab.value(slider).to_float() else panic("it isn't a number")
 }
+
+pub fn press_at(tab: BrowserTab, x: F64, y: F64) {
+  tab.point_at(scene, x, y)
+  tab.pointer_down()
+}
+
+pub fn drag_to(tab: BrowserTab, x: F64, y: F64) {
+  tab.point_at(scene, x, y)
+  settle()
+}

@@ -1,6 +1,8 @@
 // What each pointer is doing to the things on the desk. Points are in the scene's millimeters, with
 // y running down the screen.
 import ./desk
+import ./loads { Load }
+import ../rules/setup { farthest_place }
 import ../rules/pitch { Half }
 import ../rules/shape { Bend, Point, fraction, travel }
 
@@ -13,7 +15,7 @@ const shortest_pull = 22.0
 // When a pull goes this far past a full bend, the tip slips off.
 const slips_at = 1.3
 
-pub type Part = free_end | shaft | finger
+pub type Part = free_end | shaft | finger | load(Load)
 
 type Grip =
   // The free end can be tapped, pulled or slid, and the first movement says which.
@@ -21,6 +23,9 @@ type Grip =
   | pulling(from_y: F64)
   | sliding(offset: F64)
   | holding(offset: F64)
+  // A load can be tapped or carried.
+  | touching(load: Load, from: Point)
+  | carrying(load: Load, at: Point)
 
 var grips = Map<Int, Grip>()
 
@@ -29,7 +34,17 @@ pub fn press(pointer: Int, part: Part, at: Point) {
     :free_end => :undecided(at)
     :shaft => sliding_from(at)
     :finger => :holding(desk.arranged.hold + at.x)
+    :load(load) => :touching(load, at)
   }
+}
+
+// Where a load is, if it's being carried.
+pub fn carried_to(load: Load) -> Point? {
+  for _, grip in @grips {
+    if grip is :carrying(carried, at) and carried == load { return at }
+  }
+
+  none
 }
 
 fn sliding_from(at: Point) -> Grip { :sliding(desk.arranged.overhang - at.x) }
@@ -41,12 +56,27 @@ pub fn move(pointer: Int, to: Point) {
     :pulling(from_y) => pull(pointer, to.y - from_y, to)
     :sliding(offset) => desk.slide_to(to.x + offset)
     :holding(offset) => desk.arrange(desk.arranged.held_at(offset - to.x))
+    :touching(load, from) => if not is_tap(from, to) { carry(pointer, load, to) }
+    :carrying(load, _) => carry(pointer, load, to)
+  }
+}
+
+fn is_tap(from: Point, to: Point) -> Bool { (to.x - from.x).hypot(to.y - from.y) < tap_distance }
+
+// A load settles on the strip whenever it's carried near the part where loads can go.
+fn carry(pointer: Int, load: Load, to: Point) {
+  @grips[pointer] = :carrying(load, to)
+  from_tip = desk.arranged.overhang - to.x
+  if -35.0 < to.y < 18.0 and -15.0 < from_tip < farthest_place + 30.0 {
+    loads.put_at(load, from_tip)
+  } else {
+    loads.set_on(load, false)
   }
 }
 
 fn decide(from: Point, to: Point) -> Grip {
+  if is_tap(from, to) { return :undecided(from) }
   (across, down) = ((to.x - from.x).abs(), (to.y - from.y).abs())
-  if max(across, down) < tap_distance { return :undecided(from) }
   if across > 1.5 * down { sliding_from(from) } else { :pulling(from.y) }
 }
 
@@ -65,6 +95,7 @@ pub fn lift(pointer: Int) {
   match @grips.swap_remove(pointer) else return {
     :undecided(_) => desk.twang()
     :pulling(_) => desk.release()
+    :touching(load, _) => loads.set_on(load, not loads.is_on(load))
     else => {}
   }
 }

@@ -1,17 +1,9 @@
 import test_tabs { BrowserTab, css, wait }
-import ../page_helpers { amount_of, is_buzzing, open_desk, scene, settle, slaps_shown }
+import ../page_helpers {
+  amount_of, drag_to, is_buzzing, open_desk, press_at, scene, settle, slaps_shown,
+}
 
 with test_tabs
-
-fn press_at(tab: BrowserTab, x: F64, y: F64) {
-  tab.point_at(scene, x, y)
-  tab.pointer_down()
-}
-
-fn drag_to(tab: BrowserTab, x: F64, y: F64) {
-  tab.point_at(scene, x, y)
-  settle()
-}
 
 // How far down the screen the lowest point of the strip is drawn.
 fn lowest_drawn(tab: BrowserTab) -> F64 {

@@ -5,7 +5,7 @@
   gap: 14px;
 }
 
-.card { display: grid; grid-template-rows: auto 1fr; gap: 8px; padding: 14px 16px; border-radius: 14px }
+.card { display: grid; align-content: start; gap: 8px; padding: 14px 16px; border-radius: 14px }
 h2 { font-size: 1.1rem }
 
 .choices { display: grid; grid-template-columns: 1fr 1fr; gap: 8px }
@@ -32,3 +32,6 @@ button[aria-pressed="true"] { border-color: var(--primary); background: var(--se
 .slider { display: grid; grid-template-columns: 1fr auto; gap: 0; align-content: start; font-weight: 400 }
 .slider input { grid-column: 1 / -1; width: 100% }
 .amount { color: var(--muted-foreground); font-variant-numeric: tabular-nums }
+
+.switch { display: flex; flex-direction: row; align-items: center; justify-content: space-between; width: 100%; font: inherit }
+.off .slider input { filter: grayscale(1); opacity: 0.6 }

@@ -1,12 +1,28 @@
 // The controls under the desk.
-import ../rules/setup { farthest_hold, nearest_hold }
+import ../rules/setup {
+  farthest_hold, farthest_place, heaviest_putty, lightest_putty, nearest_hold, nearest_place,
+}
 import ../rules/strips { Strip }
 import ../state/desk
+import ../state/loads { Load }
 
 pub view Controls() {
   <div class="controls">
     <Things/>
     <Lengths/>
+    <LoadCard load={:putty} name="Putty" place={loads.lump.place}>
+      <Slider
+        label="Putty's weight"
+        unit="g"
+        amount={loads.lump.grams}
+        least={lightest_putty}
+        most={heaviest_putty}
+        on.slide={loads.weigh_putty(value)}
+      />
+    </LoadCard>
+    <LoadCard load={:coin} name="Coin" place={loads.coin_place}>
+      <p class="muted">"It hops and clinks, and it's wildest near the tip."</p>
+    </LoadCard>
   </div>
 }
 
@@ -48,6 +64,31 @@ view Lengths() {
       most={farthest_hold}
       on.slide={desk.arrange(desk.arranged.held_at(value))}
     />
+  </section>
+}
+
+view LoadCard(load: Load, name: Str, place: F64, children: view()) {
+  <section class="card" class.off={not loads.is_on(load)} aria-label="The {load.name}">
+    <h2>
+      <label class="switch">
+        {name}
+        <input
+          type="checkbox"
+          role="switch"
+          checked={loads.is_on(load)}
+          on.change={loads.set_on(load, checked)}
+        />
+      </label>
+    </h2>
+    <Slider
+      label="{name} from the tip"
+      unit="mm"
+      amount={place}
+      least={nearest_place}
+      most={farthest_place}
+      on.slide={loads.put_at(load, value)}
+    />
+    children()
   </section>
 }
 

@@ -2,7 +2,7 @@
 
 .zone { fill: transparent }
 .shaft { cursor: ew-resize }
-.free-end { cursor: grab }
+.free-end, .load { cursor: grab }
 .hand { cursor: col-resize }
 
 .hint { opacity: 0.8 }

@@ -1,5 +1,7 @@
 // The desk, in front of the classroom's blackboard.
 import ./drawing { coordinates, project, scene_height, scene_left, scene_top, scene_width }
+import ./load_art { CoinArt, PuttyArt, coin_lift, standing_on }
+import ../state/loads { Load }
 import ./room { Desk, Hand }
 import ./strip_art { Blur, StripArt }
 import ../rules/shape { Point }
@@ -52,6 +54,19 @@ pub view Scene() {
       height="105"
       on.pointerdown={@pressed = :free_end}
     />
+    for load in Load.all {
+      <g
+        class="load {load.name}"
+        transform={placement(load)}
+        on.pointerdown={@pressed = :load(load)}
+      >
+        <circle class="zone" cy="-4" r="12"/>
+        match load {
+          :putty => <PuttyArt grams={loads.lump.grams} is_from_above={true}/>
+          :coin => <CoinArt is_from_above={true}/>
+        }
+      </g>
+    }
     <g
       class="hand"
       transform="translate({coordinates(project(-@setup.hold, @setup.strip.thickness, 0.0))})"
@@ -60,6 +75,21 @@ pub view Scene() {
       <Hand/>
     </g>
   </svg>
+}
+
+// A load is on the strip, in the player's hand or waiting on the desk.
+fn placement(load: Load) -> Text {
+  strip = desk.strip
+  if load == :putty and strip.setup.putty is some(putty) {
+    return standing_on(strip, putty.place, 0.0)
+  }
+
+  if load == :coin and strip.setup.coin is some(place) {
+    return standing_on(strip, place, coin_lift(strip, place))
+  }
+
+  home = Point { x: if load == :putty { -145.0 } else { -105.0 }, y: 27.0 }
+  "translate({coordinates(pointers.carried_to(load) else home)})"
 }
 
 // Chalk on the board shows the next thing to try, until the player has made the swoop.

@@ -1,0 +1,38 @@
+// The putty and the coin. Each remembers how it was last used, so that it can be put back.
+import ./desk
+import ../rules/setup {
+  Place, Putty, Setup, heaviest_putty, lightest_putty, nearest_place_to, within,
+}
+
+pub type Load = putty | coin
+
+pub var lump = Putty { place: 20.0, grams: 10.0 }
+pub var coin_place: Place = 60.0
+
+pub fn is_on(load: Load) -> Bool {
+  match load {
+    :putty => desk.arranged.putty is not none
+    :coin => desk.arranged.coin is not none
+  }
+}
+
+pub fn set_on(load: Load, is_wanted: Bool) {
+  desk.arrange(match load {
+    :putty => Setup { ..desk.arranged, putty: if is_wanted { @lump } else { none } }
+    :coin => Setup { ..desk.arranged, coin: if is_wanted { @coin_place } else { none } }
+  })
+}
+
+pub fn put_at(load: Load, from_tip: F64) {
+  match load {
+    :putty => @lump.place = nearest_place_to(from_tip)
+    :coin => @coin_place = nearest_place_to(from_tip)
+  }
+
+  set_on(load, true)
+}
+
+pub fn weigh_putty(grams: F64) {
+  @lump.grams = within(grams, lightest_putty, heaviest_putty)
+  set_on(:putty, true)
+}
