@@ -1,0 +1,61 @@
+// The record of one twang. It keeps the strip's state only from each time that the page looked,
+// which is also the only time that orders are given. Any tick in between can be worked out again
+// exactly, so the slow motion shows what was heard and not an imitation of it.
+import ./motion { Motion, tick }
+import ./pitch { frequency, pitch }
+
+pub type Film {
+  pub readonly frames: List<Motion>,
+  // How long the twang has lasted.
+  pub readonly ticks: Int,
+}
+  claim not @frames.is_empty()
+
+pub fn Film.new(first: Motion) -> Film { Film { frames: [first], ticks: first.ticks } }
+
+pub fn Film.twang(self) -> Int { @frames[0].twangs }
+
+// Adds a later look at the same twang. Once that's over, the film takes no notice of the desk.
+pub fn Film.add(edit self, frame: Motion) {
+  if frame.twangs != @twang() { return }
+  @ticks = frame.ticks
+  if frame.state == :swinging { @frames.push(frame) }
+}
+
+// The strip as it was at a tick of the twang.
+pub fn Film.at(self, wanted: Int) -> Motion {
+  moment = min(wanted, @ticks)
+  var strip = @frames.last_where(frame => frame.ticks <= moment) else @frames[0]
+  for _ in strip.ticks..moment { _ = strip.step() }
+  strip
+}
+
+// The tick of the first slap after this one, if there's another.
+pub fn Film.next_slap(self, after: Int) -> Int? {
+  slaps = @at(after).contacts
+  var low = after, high = @ticks
+  if @at(high).contacts == slaps { return none }
+  while high - low > 1 {
+    middle = (low + high) / 2
+    if @at(middle).contacts > slaps { high = middle } else { low = middle }
+  }
+
+  high
+}
+
+// The latest tick at which the strip was at this phase. Showing that, while the phase creeps
+// forward, slows the strip down as a strobe light does.
+pub fn Film.latest_at_phase(self, phase: F64) -> Int {
+  latest = @frames[@frames.size - 1]
+  seconds_ago = (phase_of(latest) - phase).floor_mod(1.0) / pitch(latest.setup)
+  (F64(latest.ticks) - seconds_ago / tick).round().to_int_clamped(0, Int.max_value())
+}
+
+// The share of a cycle's time that has passed since the last slap.
+pub fn phase_of(strip: Motion) -> F64 {
+  down = pitch(strip.setup) / (2.0 * frequency(strip.setup, :down))
+  match strip.half {
+    :down => down * strip.progress
+    :up => down + (1.0 - down) * strip.progress
+  }
+}
