@@ -6,6 +6,7 @@ import ./state/speaker
 import ./views/controls { Controls }
 import ./views/readouts { Readouts }
 import ./views/scene { Scene }
+import ./views/slow_motion { SlowMotion }
 
 // Nothing on the page can sound a slap except the code that counts them.
 claim never uses Voice.slap except [Instrument.fill]
@@ -29,6 +30,7 @@ view Page() {
       <Readouts/>
       <button class="twang" on.click={desk.twang()}>"Twang"</button>
     </section>
+    <SlowMotion/>
     <Controls/>
   </main>
 }

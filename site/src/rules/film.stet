@@ -3,6 +3,8 @@
 // exactly, so the slow motion shows what was heard and not an imitation of it.
 import ./motion { Motion, tick }
 import ./pitch { frequency, pitch }
+import ./setup { Setup }
+import ./shape { Bend }
 
 pub type Film {
   pub readonly frames: List<Motion>,
@@ -13,11 +15,9 @@ pub type Film {
 
 pub fn Film.new(first: Motion) -> Film { Film { frames: [first], ticks: first.ticks } }
 
-pub fn Film.twang(self) -> Int { @frames[0].twangs }
-
 // Adds a later look at the same twang. Once that's over, the film takes no notice of the desk.
 pub fn Film.add(edit self, frame: Motion) {
-  if frame.twangs != @twang() { return }
+  if frame.twangs != @frames[0].twangs { return }
   @ticks = frame.ticks
   if frame.state == :swinging { @frames.push(frame) }
 }
@@ -58,4 +58,20 @@ pub fn phase_of(strip: Motion) -> F64 {
     :down => down * strip.progress
     :up => down + (1.0 - down) * strip.progress
   }
+}
+
+// A classic swoop, for the camera to show until the player has made a twang of their own.
+pub fn sample() -> Film {
+  setup = Setup { overhang: 100.0, hold: 50.0 }
+  var strip = Motion(setup)
+  strip.obey(:pull(Bend { amount: 1.0 }))
+  strip.obey(:release)
+  var film = Film(strip)
+  while strip.state == :swinging {
+    for _ in 0..1600 { _ = strip.step() }
+    strip.obey(:arrange(setup.slid_to(setup.overhang - 35.0 * strip.seconds())))
+    film.add(strip)
+  }
+
+  film
 }

@@ -3,6 +3,7 @@ import browser
 import sound
 import worker { Kept }
 import ./speaker
+import ../rules/film { Film, sample }
 import ../rules/instrument { Instrument }
 import ../rules/motion { Motion, Order, ticks_a_second }
 import ../rules/setup { Setup }
@@ -18,6 +19,10 @@ const longest_stall = 0.4
 pub var arranged = Setup {}
 
 pub var strip = Motion(Setup {})
+
+// The latest twang.
+pub var film = sample()
+
 var orders: List<Order> = []
 var last_frame = 0.0
 
@@ -117,5 +122,7 @@ fn move_silently(seconds: F64) {
 // switched off while they're on their way.
 fn report(moved: Motion, obeyed: Size) {
   @orders.remove_range(0, obeyed)
+  is_new_twang = moved.twangs != @strip.twangs and moved.state == :swinging
+  if is_new_twang { @film = Film(moved) } else if @strip.state == :swinging { @film.add(moved) }
   @strip = moved
 }

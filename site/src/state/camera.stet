@@ -1,0 +1,68 @@
+// The slow-motion camera. While the strip swings, it keeps up by skipping whole cycles. Afterward
+// it replays the twang from the start, and skips nothing.
+import ./desk
+import ./frames { each_frame }
+import ../rules/film { phase_of }
+import ../rules/motion { ticks_a_second }
+import ../rules/pitch { pitch }
+
+// The strip is slowed to this many cycles a second, whatever its pitch.
+const shown_hertz = 0.8
+
+// The tick of the film that's showing. It moves by a fraction of a tick when the pitch is high.
+var playhead = 0.0
+pub var is_paused = Window.matches_media("(prefers-reduced-motion: reduce)")
+
+pub live is_live = desk.strip.state == :swinging and not @is_paused
+pub live moment = @playhead.to_int_clamped(0, desk.film.ticks)
+pub live shown = if desk.strip.state == :held { desk.strip } else { desk.film.at(@moment) }
+pub live slowdown = pitch(@shown.setup) / shown_hertz
+
+live twang = desk.strip.twangs
+
+pub fn pause_or_play() { @is_paused = not @is_paused }
+
+pub fn scrub_to(tick: Int) {
+  @is_paused = true
+  @playhead = F64(tick)
+}
+
+// After the last slap, this goes back to the first.
+pub fn show_next_slap() {
+  scrub_to(desk.film.next_slap(@moment) else desk.film.next_slap(0) else 0)
+}
+
+task start_each_twang {
+  restart on @twang
+
+  if @twang == 0 { return }
+  @playhead = 0.0
+  @is_paused = false
+}
+
+task follow_live {
+  run while @is_live
+  restart on @twang
+
+  var phase = phase_of(desk.film.frames[0])
+  await each_frame(seconds => {
+    phase = (phase + seconds * shown_hertz).floor_mod(1.0)
+    @playhead = F64(desk.film.latest_at_phase(phase))
+  })
+}
+
+task replay {
+  run while not @is_live and not @is_paused
+
+  await each_frame(seconds => {
+    @playhead += seconds * F64(ticks_a_second) / @slowdown
+    if @playhead > F64(desk.film.ticks) { @playhead = 0.0 }
+  })
+}
+
+// The live view stops at the end of the film, with nothing left to show.
+task rewind_after_twang {
+  restart on @is_live
+
+  if not @is_live and not @is_paused { @playhead = 0.0 }
+}

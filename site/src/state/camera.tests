@@ -1,0 +1,82 @@
+import test_tabs { BrowserTab, css, wait }
+import ../page_helpers { open_desk, set_slider, settle, slaps_shown }
+
+with test_tabs
+
+fn mode(tab: BrowserTab) -> Text { tab.texts(css(".mode"))[0] }
+fn position(tab: BrowserTab) -> Text { tab.texts(css(".position"))[0] }
+
+fn twang_to_the_end() -> BrowserTab {
+  tab = open_desk()
+  tab.click("Twang")
+  wait(4s)
+  tab
+}
+
+test "a sample plays at first, and isn't counted as the player's" {
+  tab = open_desk()
+  wait(1500ms)
+  expect mode(tab) == "A sample, 52× slower" and position(tab).starts_with("Slap 1 ")
+  expect slaps_shown(tab) == 0
+}
+
+test "the live view keeps up with a slide, and labels both lengths" {
+  tab = open_desk()
+  tab.click("Twang")
+  settle()
+  tab.type("Over the edge", "60")
+  wait(500ms)
+  expect mode(tab) == "Live, skipping cycles to keep up"
+  expect tab.texts(css(".length")) == ["going down: 60 mm, 187 Hz", "coming up: 84 mm, 95 Hz"]
+  expect tab.texts(css(".swoop-key")) == ["pitch, 38 to 126 Hz"]
+  slap = position(tab).words().list()[1].to_int() else panic("there's no slap number")
+  expect slaps_shown(tab) - 1 <= slap <= slaps_shown(tab)
+}
+
+test "the replay is as slow as it says, and shows the twang and not today's desk" {
+  tab = twang_to_the_end()
+  set_slider(tab, "Over the edge", "60")
+  set_slider(tab, "Moment of the twang", "0")
+  tab.click("Play")
+  wait(4800ms)
+  expect mode(tab) == "Replay, 48× slower"
+  milliseconds = position(tab).words().list()[3].to_float() else panic("there's no time")
+  expect milliseconds.is_near(100.0, 1.0)
+  expect tab.texts(css(".length"))[0] == "going down: 120 mm, 47 Hz"
+}
+
+test "the film steps from slap to slap, and its last is the last that was counted" {
+  tab = twang_to_the_end()
+  set_slider(tab, "Moment of the twang", "0")
+  expect position(tab) == "0.0 ms" and tab.count(css(".flash")) == 0
+
+  // That's a quarter of a period at 46.7 Hz, and then half of one at 32.4 Hz.
+  tab.click("Next slap")
+  expect position(tab) == "Slap 1 · 20.8 ms" and tab.count(css(".flash")) == 1
+  tab.click("Next slap")
+  wait(1s)
+  expect position(tab) == "Slap 2 · 46.9 ms" and mode(tab) == "Paused"
+
+  tab.type("Moment of the twang", tab.attribute("Moment of the twang", "max") else "")
+  expect position(tab).starts_with("Slap {slaps_shown(tab)} ")
+  tab.click("Next slap")
+  expect position(tab) == "Slap 1 · 20.8 ms"
+}
+
+test "the length that's swinging is the one that's lit" {
+  tab = twang_to_the_end()
+  set_slider(tab, "Moment of the twang", "100")
+  expect tab.texts(css(".length.active")) == ["going down: 120 mm, 47 Hz"]
+  set_slider(tab, "Moment of the twang", "600")
+  expect tab.texts(css(".length.active")) == ["coming up: 144 mm, 32 Hz"]
+}
+
+test "a new twang restarts a paused camera, which rewinds when that's over" {
+  tab = open_desk()
+  tab.click("Pause")
+  tab.click("Twang")
+  wait(500ms)
+  expect mode(tab).starts_with("Live")
+  wait(5s)
+  expect mode(tab).starts_with("Replay") and position(tab).starts_with("Slap 1 ")
+}
