@@ -16,15 +16,19 @@ html, body { background: var(--paper) }
 
 main {
   display: grid;
-  grid-template-columns: minmax(0, 1.75fr) minmax(0, 1fr);
-  gap: 14px;
+  grid-template:
+    "header header" auto
+    "board camera" auto
+    "tricks camera" 1fr
+    "controls controls" auto / minmax(0, 1.8fr) minmax(0, 1fr);
+  gap: 12px;
   max-width: 1360px;
   margin-inline: auto;
   padding: 16px 20px 24px;
 }
 
 main > header {
-  grid-column: 1 / -1;
+  grid-area: header;
   display: flex;
   align-items: center;
   justify-content: space-between;
@@ -35,6 +39,7 @@ h1 { font-size: clamp(1.3rem, 3vw, 2rem); line-height: 1.1 }
 hgroup p { color: var(--muted-foreground) }
 
 .board {
+  grid-area: board;
   position: relative;
   container-type: inline-size;
   align-self: start;
@@ -63,3 +68,8 @@ hgroup p { color: var(--muted-foreground) }
 }
 
 .twang:active { translate: 0 2px; box-shadow: 0 1px 0 #b08a17 }
+
+.tricks { grid-area: tricks; display: flex; flex-wrap: wrap; align-items: center; gap: 8px }
+.tricks h2 { margin: 0 4px 0 0; font-size: 1.1rem }
+.tricks button, main > header button { border: 1px solid var(--border); border-radius: 99px; background: var(--card) }
+.tricks button[aria-pressed="true"] { background: var(--primary); color: var(--primary-foreground) }

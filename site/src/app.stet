@@ -1,7 +1,9 @@
 import icons { Icon }
 import ./rules/instrument { Instrument }
+import ./rules/tricks { Trick }
 import ./rules/voice { Voice }
 import ./state/desk
+import ./state/performer
 import ./state/speaker
 import ./views/controls { Controls }
 import ./views/readouts { Readouts }
@@ -30,9 +32,22 @@ view Page() {
       <Readouts/>
       <button class="twang" on.click={desk.twang()}>"Twang"</button>
     </section>
+    <Tricks/>
     <SlowMotion/>
     <Controls/>
   </main>
+}
+
+view Tricks() {
+  <section class="tricks" aria-label="Tricks">
+    <h2>"Show me"</h2>
+    for trick in Trick.all {
+      <button aria-pressed={performer.playing == trick} on.click={performer.start_or_stop(trick)}>
+        <Icon name={if performer.playing == trick { icons.square } else { icons.play }}/>
+        {trick.label}
+      </button>
+    }
+  </section>
 }
 
 view SoundSwitch() {

@@ -9,7 +9,7 @@ import ../rules/motion { Motion, Order, ticks_a_second }
 import ../rules/setup { Setup }
 import ../rules/shape { Bend }
 
-const flick = Bend { half: :down, amount: 0.9 }
+const firm_pull = Bend { half: :down, amount: 0.9 }
 
 // A browser may say that it's playing while its device takes no samples. After this many seconds of
 // that, the twang goes on in silence.
@@ -26,6 +26,9 @@ pub var film = sample()
 var orders: List<Order> = []
 var last_frame = 0.0
 
+// How many times the player has slid, pulled or twanged the strip.
+pub var player_moves = 0
+
 // How far the strip has ever been slid in while it was swinging.
 var slid_in = 0.0
 pub live has_swooped = @slid_in > 20.0
@@ -38,6 +41,7 @@ pub fn arrange(wanted: Setup) {
 }
 
 pub fn slide_to(overhang: F64) {
+  @player_moves += 1
   if @strip.state == :swinging and overhang < @arranged.overhang {
     @slid_in += @arranged.overhang - overhang
   }
@@ -45,11 +49,21 @@ pub fn slide_to(overhang: F64) {
   arrange(@arranged.slid_to(overhang))
 }
 
-pub fn pull(bend: Bend) { @orders.push(:pull(bend)) }
+pub fn pull(bend: Bend) {
+  @player_moves += 1
+  @orders.push(:pull(bend))
+}
+
 pub fn release() { @orders.push(:release) }
 pub fn hush() { @orders.push(:hush) }
 
-pub fn twang() { @orders.extend([:pull(flick), :release]) }
+pub fn twang() {
+  @player_moves += 1
+  flick()
+}
+
+// A twang that isn't the player's own.
+pub fn flick() { @orders.extend([:pull(firm_pull), :release]) }
 
 // The strip moves on the audio thread whenever there's sound, and the page only watches. So the
 // count that's shown comes from the very ticks that were heard.

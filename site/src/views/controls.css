@@ -1,5 +1,5 @@
 .controls {
-  grid-column: 1 / -1;
+  grid-area: controls;
   display: grid;
   grid-template-columns: repeat(auto-fit, minmax(min(100%, 270px), 1fr));
   gap: 14px;

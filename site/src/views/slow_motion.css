@@ -1,4 +1,5 @@
 .camera {
+  grid-area: camera;
   display: flex;
   flex-direction: column;
   overflow: hidden;

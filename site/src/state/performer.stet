@@ -1,0 +1,31 @@
+// Plays a trick, until it's over or the player takes the strip back.
+import ./desk
+import ./frames { each_frame }
+import ../rules/tricks { Trick }
+
+pub var playing: Trick? = none
+
+pub fn start_or_stop(trick: Trick) {
+  desk.hush()
+  @playing = if @playing == trick { none } else { trick }
+}
+
+task perform {
+  restart on @playing
+
+  trick = @playing else return
+  var elapsed = 0.0, twangs = 0
+  await each_frame(seconds => {
+    desk.arrange(desk.arranged.slid_to(trick.overhang_at(elapsed, desk.arranged)))
+    due = trick.twangs_by(elapsed)
+    if replace(edit twangs, due) < due { desk.flick() }
+    elapsed += seconds
+    if elapsed > trick.seconds { @playing = none }
+  })
+}
+
+task give_way {
+  restart on desk.player_moves
+
+  @playing = none
+}
