@@ -73,3 +73,7 @@ hgroup p { color: var(--muted-foreground) }
 .tricks h2 { margin: 0 4px 0 0; font-size: 1.1rem }
 .tricks button, main > header button { border: 1px solid var(--border); border-radius: 99px; background: var(--card) }
 .tricks button[aria-pressed="true"] { background: var(--primary); color: var(--primary-foreground) }
+
+.keys { margin-left: auto; color: var(--muted-foreground); font-size: 0.8125rem }
+.keys kbd { margin-left: 3px }
+@media (hover: none) { .keys { display: none } }

@@ -3,6 +3,7 @@ import ./rules/instrument { Instrument }
 import ./rules/tricks { Trick }
 import ./rules/voice { Voice }
 import ./state/desk
+import ./state/keyboard
 import ./state/performer
 import ./state/speaker
 import ./views/controls { Controls }
@@ -18,7 +19,11 @@ view Page() {
     on.pointerdown={speaker.wake()}
     on.pointerup={speaker.wake()}
     on.click={speaker.wake()}
-    on.keydown={speaker.wake()}
+    on.keydown={
+      speaker.wake()
+      keyboard.key_down(event)
+    }
+    on.keyup={keyboard.key_up(event)}
   >
     <header>
       <hgroup>
@@ -47,6 +52,7 @@ view Tricks() {
         {trick.label}
       </button>
     }
+    <p class="keys"><kbd>"T"</kbd>" twang "<kbd>"←"</kbd><kbd>"→"</kbd>" slide"</p>
   </section>
 }
 

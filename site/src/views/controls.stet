@@ -4,6 +4,7 @@ import ../rules/setup {
 }
 import ../rules/strips { Strip }
 import ../state/desk
+import ../state/keyboard
 import ../state/loads { Load }
 
 pub view Controls() {
@@ -107,6 +108,7 @@ view Slider(label: Str, unit: Str, amount: F64, least: F64, most: F64, on.slide:
       step="any"
       value={amount}
       on.input={on.slide(value)}
+      on.keydown={keyboard.keep_arrows(event)}
     />
   </label>
 }

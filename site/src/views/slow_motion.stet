@@ -8,6 +8,7 @@ import ../rules/pitch { pitch }
 import ../rules/shape { Point }
 import ../state/camera
 import ../state/desk
+import ../state/keyboard
 
 const chart_width = 400.0
 const chart_height = 64.0
@@ -69,6 +70,7 @@ view Timeline(film: Film) {
       max={film.ticks}
       value={camera.moment}
       on.input={camera.scrub_to(value)}
+      on.keydown={keyboard.keep_arrows(event)}
     />
   </div>
   <p class="legend">

@@ -1,0 +1,52 @@
+// T twangs the strip, and the left and right arrows slide it for as long as they're held.
+import ./desk
+import ./frames { each_frame }
+
+var is_left_down = false
+var is_right_down = false
+
+live direction = (if @is_right_down { 1.0 } else { 0.0 }) - (if @is_left_down { 1.0 } else { 0.0 })
+
+pub fn key_down(event: KeyEvent) {
+  if event.ctrl or event.meta or event.alt { return }
+  match event.key {
+    "t" | "T" => if not event.repeat { desk.twang() }
+    "ArrowLeft" => @is_left_down = true
+    "ArrowRight" => @is_right_down = true
+    else => return
+  }
+
+  event.prevent_default()
+}
+
+pub fn key_up(event: KeyEvent) {
+  if event.key == "ArrowLeft" { @is_left_down = false }
+  if event.key == "ArrowRight" { @is_right_down = false }
+}
+
+// A slider that has the focus needs the arrows for itself.
+pub fn keep_arrows(event: KeyEvent) {
+  if event.key.starts_with("Arrow") { event.stop_propagation() }
+}
+
+// It starts slowly, so that a tap makes a fine adjustment. The speed is a share of the overhang,
+// which makes the pitch rise evenly.
+task slide {
+  run while @direction != 0.0
+  restart on @direction
+
+  var held_for = 0.0
+  await each_frame(seconds => {
+    held_for += seconds
+    speed = min(0.1 + 3.0 * held_for, 1.0)
+    desk.slide_to(desk.arranged.overhang * (@direction * speed * seconds).exp())
+  })
+}
+
+// A key that's let go in another window is never reported.
+task let_go_on_leaving {
+  loop {
+    await Window.wait_for(["blur"])
+    (@is_left_down, @is_right_down) = (false, false)
+  }
+}
