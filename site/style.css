@@ -77,3 +77,17 @@ hgroup p { color: var(--muted-foreground) }
 .keys { margin-left: auto; color: var(--muted-foreground); font-size: 0.8125rem }
 .keys kbd { margin-left: 3px }
 @media (hover: none) { .keys { display: none } }
+
+@media (max-width: 900px) {
+  main { grid-template: "header" "board" "tricks" "camera" "controls" / minmax(0, 1fr); padding: 12px 10px 20px }
+  .keys { display: none }
+}
+
+@media (max-width: 520px) {
+  /* The desk stays in view, so that it can be twanged while the controls below it are changed. */
+  .board { position: sticky; top: 0; z-index: 1; margin-inline: -10px; border-radius: 0 }
+  html { scroll-padding-top: 60vw }
+  .twang { right: auto; left: 10px; bottom: 9px; min-height: 0; padding-block: 0.45em }
+  .tricks { display: grid; grid-template-columns: 1fr 1fr }
+  .tricks h2 { grid-column: 1 / -1 }
+}

@@ -1,4 +1,4 @@
-import test_tabs { css, wait }
+import test_tabs { css, role, wait }
 import ./page_helpers { is_buzzing, open_desk, pitch_shown, set_slider, settle, slaps_shown }
 
 with test_tabs
@@ -55,4 +55,20 @@ test "a spoon is too short to go where a ruler did, and swapping stops the buzz"
   set_slider(tab, "Over the edge", "30")
   tab.click("Spoon")
   expect tab.value("Over the edge") == "55"
+}
+
+test "it fits a phone, where the hint is clear of the button and the desk stays in view" {
+  tab = open_desk()
+  tab.resize(each(320, 390), 700)
+  expect not tab.overflows_horizontally(css("html"))
+  expect not tab.bounding_box(css(".hint")).overlaps(tab.bounding_box(role(:button, "Twang")))
+  tab.click("Coin")
+  expect tab.bounding_box(css(".scene")).y == 0.0
+}
+
+test "random clicks and keys don't break it" {
+  set_time_limit(3m)
+  tab = open_desk()
+  tab.set_frame_rate(10)
+  tab.run_random_steps(40)
 }

@@ -5,7 +5,7 @@
 .wood { fill: #7a5530 }
 .whole { fill: #c5ccd6 }
 .free { fill: var(--half) }
-.extreme { fill: var(--half); opacity: 0.13 }
+.extreme { fill: var(--half); opacity: 0.18 }
 .finger { fill: #c88f66 }
 .nail { fill: #e9c0a5 }
 
@@ -13,7 +13,7 @@
 .flash .contact { stroke-width: 4 }
 .flash text { fill: var(--slap); font: italic 700 20px var(--font-heading) }
 
-.length { opacity: 0.6 }
+.length { opacity: 0.7 }
 .length.active { opacity: 1 }
 .length path { fill: none; stroke: var(--half); stroke-width: 1 }
 .length.active path { stroke-width: 2.5 }

@@ -4,7 +4,7 @@ import ./load_art { CoinArt, PuttyArt, coin_lift, standing_on }
 import ../rules/motion { Motion }
 import ../rules/pitch { Half, free_length, frequency }
 import ../rules/setup { Setup }
-import ../rules/shape { Bend, Point, underside }
+import ../rules/shape { Bend, Point, belly, underside }
 
 const tip_x = 378.0
 const desk_y = 138.0

@@ -1,12 +1,15 @@
 .controls {
   grid-area: controls;
   display: grid;
-  grid-template-columns: repeat(auto-fit, minmax(min(100%, 270px), 1fr));
-  gap: 14px;
+  grid-template-columns: repeat(4, minmax(0, 1fr));
+  gap: 12px;
 }
 
+@media (max-width: 1080px) { .controls { grid-template-columns: repeat(2, minmax(0, 1fr)) } }
+@media (max-width: 560px) { .controls { grid-template-columns: minmax(0, 1fr) } }
+
 .card { display: grid; align-content: start; gap: 8px; padding: 14px 16px; border-radius: 14px }
-h2 { font-size: 1.1rem }
+h2 { font-size: 1.1rem; line-height: 24px }
 
 .choices { display: grid; grid-template-columns: 1fr 1fr; gap: 8px }
 .choices button { flex-direction: column; gap: 7px; height: auto; min-height: 54px; padding: 6px }

@@ -63,6 +63,7 @@ view Lengths() {
       amount={@setup.hold}
       least={nearest_hold}
       most={farthest_hold}
+      grows_leftward={true}
       on.slide={desk.arrange(desk.arranged.held_at(value))}
     />
   </section>
@@ -87,13 +88,23 @@ view LoadCard(load: Load, name: Str, place: F64, children: view()) {
       amount={place}
       least={nearest_place}
       most={farthest_place}
+      grows_leftward={true}
       on.slide={loads.put_at(load, value)}
     />
     children()
   </section>
 }
 
-view Slider(label: Str, unit: Str, amount: F64, least: F64, most: F64, on.slide: F64) {
+// One that `grows_leftward` moves the same way as the thing on the desk that it controls.
+view Slider(
+  label: Str,
+  unit: Str,
+  amount: F64,
+  least: F64,
+  most: F64,
+  grows_leftward: Bool = false,
+  on.slide: F64,
+) {
   live shown = "{amount.to_fixed(1)} {unit}"
 
   <label class="slider">
@@ -106,6 +117,7 @@ view Slider(label: Str, unit: Str, amount: F64, least: F64, most: F64, on.slide:
       min={least}
       max={most}
       step="any"
+      dir={if grows_leftward { "rtl" } else { "ltr" }}
       value={amount}
       on.input={on.slide(value)}
       on.keydown={keyboard.keep_arrows(event)}

@@ -95,7 +95,7 @@ fn placement(load: Load) -> Text {
 // Chalk on the board shows the next thing to try, until the player has made the swoop.
 view Hint() {
   if desk.strip.twangs == 0 {
-    <g class="hint" transform="translate({min(desk.strip.setup.overhang, 160.0)} 0)">
+    <g class="hint" transform="translate({min(desk.strip.setup.overhang, 125.0)} 0)">
       <path d="M-4 14q3 14 0 30m-5 -7l5 7l6 -6"/>
       <text x="-4" y="60">"pull down and let go"</text>
     </g>
