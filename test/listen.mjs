@@ -28,11 +28,16 @@ function tapSpeakers() {
         const tap = new AudioWorkletNode(this, "recorder")
         tap.port.onmessage = ({ data }) => heard.push(...data)
         bus.connect(tap).connect(super.destination)
-        window.isTapped = true
+        window.isReady = true
       })
       Object.defineProperty(this, "destination", { value: bus })
     }
   }
+}
+
+function removeSpeakers() {
+  window.heard = []
+  window.isReady = delete window.AudioContext
 }
 
 // A slap is a sharp corner in the wave, far sharper than any in the few milliseconds before it.
@@ -80,7 +85,7 @@ function connectTo(chromium) {
   })
 }
 
-async function openPage(send, url) {
+async function openPage(send, url, prepare) {
   const { targetId } = await send("Target.createTarget", { url: "about:blank" })
   const { sessionId } = await send("Target.attachToTarget", { targetId, flatten: true })
   const command = (method, params) => send(method, params, sessionId)
@@ -100,9 +105,9 @@ async function openPage(send, url) {
     }
   }
   await command("Page.enable")
-  await command("Page.addScriptToEvaluateOnNewDocument", { source: `(${tapSpeakers})()` })
+  await command("Page.addScriptToEvaluateOnNewDocument", { source: `(${prepare})()` })
   await command("Page.navigate", { url })
-  await until("window.isTapped")
+  await until(`window.isReady && document.querySelector("button")`)
   return { read, until, click }
 }
 
@@ -120,7 +125,7 @@ async function twang(page, meanwhile = async () => {}) {
   }
 }
 
-async function check(page) {
+async function checkAloud(page) {
   const first = await twang(page)
   assert(first.counted > 100)
   assert.equal(first.heard, first.counted, "every slap of the very first twang is heard")
@@ -136,7 +141,13 @@ async function check(page) {
   console.log(`${first.heard} slaps were heard, and ${first.counted} were counted.`)
 }
 
+async function checkWithoutSound(page) {
+  await page.until(`document.body.textContent.includes("you can only watch")`)
+  assert((await twang(page)).counted > 100)
+}
+
 const server = await serveSite()
+const url = `http://127.0.0.1:${server.address().port}/`
 const profile = await mkdtemp(join(tmpdir(), "listen-"))
 const chromium = spawn(
   process.env.CHROME_PATH ?? "chromium",
@@ -147,7 +158,8 @@ const chromium = spawn(
 const send = connectTo(chromium)
 const deadline = setTimeout(() => { chromium.kill(); throw new Error("The page got stuck.") }, 120_000)
 try {
-  await check(await openPage(send, `http://127.0.0.1:${server.address().port}/`))
+  await checkAloud(await openPage(send, url, tapSpeakers))
+  await checkWithoutSound(await openPage(send, url, removeSpeakers))
 } finally {
   send("Browser.close")
   await once(chromium, "exit")

@@ -1,4 +1,5 @@
 import test_tabs { BrowserTab, css, open_blank_tab, wait }
+import ./rules/shape { Point }
 
 pub const scene = css(".scene")
 
@@ -39,4 +40,16 @@ pub fn press_at(tab: BrowserTab, x: F64, y: F64) {
 pub fn drag_to(tab: BrowserTab, x: F64, y: F64) {
   tab.point_at(scene, x, y)
   settle()
+}
+
+// The corners of an SVG polygon or polyline.
+pub fn points_of(tab: BrowserTab, selector: Str) -> List<Point> {
+  points = tab.attribute(css(selector), "points") else panic("it has no points")
+  points.words().list().map(point => {
+    (x, y) = point.cut(',')
+    Point {
+      x: x.to_float() else panic("x is missing"),
+      y: y?.to_float() else panic("y is missing"),
+    }
+  })
 }

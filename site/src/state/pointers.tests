@@ -1,14 +1,13 @@
 import test_tabs { BrowserTab, css, wait }
 import ../page_helpers {
-  amount_of, drag_to, is_buzzing, open_desk, press_at, scene, settle, slaps_shown,
+  amount_of, drag_to, is_buzzing, open_desk, points_of, press_at, scene, settle, slaps_shown,
 }
 
 with test_tabs
 
 // How far down the screen the lowest point of the strip is drawn.
 fn lowest_drawn(tab: BrowserTab) -> F64 {
-  points = tab.attribute(css(".strip .front"), "points") else panic("the strip has no points")
-  points.split(' ').list().filter_map(point => point.cut(',').1?.to_float()).max() else 0.0
+  points_of(tab, ".strip .front").map(point => point.y).max() else panic("nothing is drawn")
 }
 
 test "the tip follows a pull, and buzzes only when it's let go" {
@@ -69,6 +68,7 @@ test "the finger can be dragged along the desk, but not off it" {
   expect amount_of(tab, "Finger from the edge").is_near(44.0, 0.7)
   drag_to(tab, 100.0, -45.0)
   expect amount_of(tab, "Finger from the edge") == 4.0
+  expect tab.attribute(css(".hand"), "transform") == "translate(-4.00,-2.50)"
 }
 
 test "one finger slides while another twangs" {

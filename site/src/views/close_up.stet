@@ -36,7 +36,7 @@ pub view CloseUp(strip: Motion) {
 
   <svg class="close-up" viewBox="0 0 400 290" role="img" aria-label="The strip from the side">
     <rect class="wood" x="0" y={desk_y} width={@edge} height="46"/>
-    <g transform="translate({@edge} {desk_y}) scale({zoom(@setup)})">
+    <g class="zoomed" transform="translate({@edge} {desk_y}) scale({zoom(@setup)})">
       for half in Half.all {
         <polygon
           class="extreme {half.name}"

@@ -1,0 +1,75 @@
+// These read the drawings back, where y runs down the screen.
+import test_tabs { BrowserTab, css, wait }
+import ../page_helpers { open_desk, points_of, set_slider }
+
+with test_tabs
+
+fn number(tab: BrowserTab, selector: Str, attribute: Str) -> F64 {
+  tab.attribute(css(selector), attribute)?.to_float() else panic("it isn't a number")
+}
+
+test "the strip is never drawn inside the wood, though it dips below the desk and lifts off it" {
+  tab = open_desk()
+  tab.click(each("Plastic ruler", "Spoon"))
+  set_slider(tab, "Over the edge", "55")
+  set_slider(tab, "Finger from the edge", "60")
+  tab.click("Twang")
+  var has_dipped = false, has_lifted = false
+  for _ in 0..30 {
+    wait(50ms)
+    points = points_of(tab, ".whole")
+    expect points.all(point => point.x > 0.0 or point.y <= 0.0)
+    has_dipped = has_dipped or points.any(point => point.x == 55.0 and point.y > 2.0)
+    has_lifted = has_lifted or points.all(point => point.x != 0.0 or point.y < -0.5)
+  }
+
+  expect has_dipped and has_lifted
+
+  // The strip's origin is the corner of the wood.
+  (edge, top) = (number(tab, ".wood", "width"), number(tab, ".wood", "y"))
+  placement = tab.attribute(css(".zoomed"), "transform") else ""
+  expect placement.starts_with("translate({edge} {top})")
+}
+
+test "the lit part begins at the edge going down, and at the finger coming up" {
+  tab = open_desk()
+  tab.click("Twang")
+  wait(200ms)
+  set_slider(tab, "Moment of the twang", "100")
+  expect points_of(tab, ".free")[0].x == 0.0
+  set_slider(tab, "Moment of the twang", "600")
+  expect -24.0 <= points_of(tab, ".free")[0].x < -20.0
+}
+
+test "the timeline shows the swing dying as the pitch swoops up, and marks the moment" {
+  tab = open_desk()
+  tab.click("The swoop")
+  wait(4s)
+  swoop = points_of(tab, ".swoop")
+  expect swoop[0].x == 0.0 and swoop[0].y.is_near(57.6, 0.01)
+  expect swoop[swoop.size - 1].x > 395.0 and swoop[swoop.size - 1].y.is_near(6.4, 0.01)
+  swing = points_of(tab, ".swing")
+  expect swing[0].y.is_near(6.4, 0.01) and swing[swing.size - 3].y > 62.0
+
+  set_slider(tab, "Moment of the twang", "24000")
+  expected = 400.0 * 24_000.0 / number(tab, ".timeline input", "max")
+  expect number(tab, ".cursor", "x1").is_near(expected, 0.01)
+}
+
+test "the coin is seen to leave the strip" {
+  tab = open_desk()
+  tab.click("Coin")
+  tab.click("Twang")
+  wait(500ms)
+  var gaps = List<F64>()
+  for moment in 0..6000 by 200 {
+    set_slider(tab, "Moment of the twang", "{moment}")
+    placement = tab.attribute(css(".hopping"), "transform") else ""
+    coin_y = placement.cut(')').0.cut(',').1?.to_float() else panic("the coin has no place")
+    top = points_of(tab, ".whole").last_where(point => point.x == 60.0)
+      else panic("there's no strip")
+    gaps.push(top.y - coin_y)
+  }
+
+  expect gaps[0].is_near(0.0, 0.02) and gaps.all(gap => gap > -0.02) and gaps.any(gap => gap > 5.0)
+}
