@@ -22,10 +22,13 @@ fn side(setup: Setup, bend: Bend, from_x: F64) -> Text {
   // A blade at its true thickness would be too fine to see.
   thickness = max(setup.strip.thickness, 2.5 / zoom(setup))
   points = underside(setup, bend).filter(point => point.x >= from_x)
-  polygon(
-    points.map(point => Point { x: point.x, y: -point.y })
-      + points.reversed().map(point => Point { x: point.x, y: -point.y - thickness })
-  )
+  bottom = points.map(point => Point { x: point.x, y: -point.y })
+  top = bottom.reversed().map(point => Point {
+    x: point.x,
+    y: point.y - belly(setup.strip, setup.overhang - point.x) - thickness,
+  })
+
+  polygon(bottom + top)
 }
 
 pub view CloseUp(strip: Motion) {
