@@ -46,3 +46,8 @@ test "a load lowers the pitch unless it's behind the finger" (
 test "every setup has a pitch that the simulation can follow" (setup: Setup) {
   expect 2.0 < frequency(setup, :up) < frequency(setup, :down) < 2000.0
 }
+
+test "a spoon's bowl counts as 12 grams, 25 mm from the tip" {
+  // This was worked out apart from the program, in SI units.
+  expect pitch(Setup { strip: :spoon, overhang: 100.0, hold: 30.0 }).is_near(67.56, 0.01)
+}

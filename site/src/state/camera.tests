@@ -80,3 +80,16 @@ test "a new twang restarts a paused camera, which rewinds when that's over" {
   wait(5s)
   expect mode(tab).starts_with("Replay") and position(tab).starts_with("Slap 1 ")
 }
+
+test "the live view takes a second and a quarter over each cycle" {
+  tab = open_desk()
+  tab.click("Twang")
+  var halves = ""
+  for _ in 0..12 {
+    wait(200ms)
+    halves += if tab.count(css(".free.up")) == 1 { "^" } else { "_" }
+  }
+
+  // It's let go 0.26 s before it lifts, and is then up for 0.74 s and down for 0.51 s.
+  expect halves == "_^^^___^^^^_"
+}

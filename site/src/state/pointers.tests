@@ -93,3 +93,14 @@ test "an interrupted pull lets the strip back without a twang" {
   settle()
   expect lowest_drawn(tab) == flat and not is_buzzing(tab)
 }
+
+test "the tip can be lifted too, and slaps when it's let go" {
+  tab = open_desk()
+  press_at(tab, 110.0, 0.0)
+  drag_to(tab, 110.0, -20.0)
+  heights = points_of(tab, ".strip .front").map(point => point.y)
+  expect (heights[0] - (heights.min() else 0.0)).is_near(20.0, 0.7)
+  tab.pointer_up()
+  settle()
+  expect slaps_shown(tab) > 0
+}

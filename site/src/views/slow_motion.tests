@@ -73,3 +73,18 @@ test "the coin is seen to leave the strip" {
 
   expect gaps[0].is_near(0.0, 0.02) and gaps.all(gap => gap > -0.02) and gaps.any(gap => gap > 5.0)
 }
+
+test "the two bars start under the desk's edge and under the finger" {
+  tab = open_desk()
+  tab.click("Twang")
+  wait(200ms)
+
+  // The tip is at 378, and 156 mm take up 330.
+  for (selector, length) in [(".length.down path", 120.0), (".length.up path", 144.0)] {
+    path = tab.attribute(css(selector), "d") else ""
+    start = path.cut(' ').0.strip_prefix("M")?.to_float() else panic("the bar has no start")
+    expect start.is_near(378.0 - length * 330.0 / 156.0, 0.01)
+  }
+
+  expect number(tab, ".wood", "width").is_near(378.0 - 120.0 * 330.0 / 156.0, 0.01)
+}
