@@ -1,5 +1,6 @@
 import icons { Icon }
 import ./rules/instrument { Instrument }
+import ./rules/resonator { Resonator }
 import ./rules/tricks { Trick }
 import ./rules/voice { Voice }
 import ./state/desk
@@ -11,8 +12,11 @@ import ./views/readouts { Readouts }
 import ./views/scene { Scene }
 import ./views/slow_motion { SlowMotion }
 
-// Nothing on the page can sound a slap except the code that counts them.
+// Nothing on the page can sound a slap or a clink except the code that counts them, and nothing but
+// a slap or a clink can set anything ringing.
 claim never uses Voice.slap except [Instrument.fill]
+claim never uses Voice.clink except [Instrument.fill]
+claim never uses Resonator.strike except [Voice.slap, Voice.clink]
 
 view Page() {
   <main

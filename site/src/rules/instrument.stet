@@ -7,15 +7,26 @@ pub type Instrument { pub readonly motion: Motion, voice: Voice = Voice() }
 pub fn Instrument.new(motion: Motion) -> Instrument { Instrument { motion } }
 
 pub fn Instrument.obey(edit self, orders: [Order]) {
-  claim Voice.slap never called
+  claim Voice.slap never called and Voice.clink never called
 
   for order in orders { @motion.obey(order) }
 }
 
 pub fn Instrument.fill(edit self, edit block: [F32]) {
-  // As many slaps are sounded as contacts are counted. It holds for a block of one sample too, so
-  // each slap begins at the very tick of its contact.
+  // As many slaps are sounded as contacts are counted, and the same goes for the coin's clinks.
   claim Voice.slap.calls.size == @motion.contacts - old @motion.contacts
+  claim Voice.clink.calls.size == @motion.clinks - old @motion.clinks
+
+  // Each is sounded in the very tick that it happened in, just as it happened.
+  claim before Voice.slap(_, _, contact) {
+    last Motion.step returned impacts and impacts.contact == some(contact)
+  }
+
+  claim before Voice.clink(_, hardness) {
+    last Motion.step returned impacts and impacts.clink == some(hardness)
+  }
+
+  claim Motion.step.calls.size == block.size and Voice.next_sample.calls.size == block.size
 
   for edit sample in block {
     impacts = @motion.step()

@@ -58,8 +58,10 @@ pub fn Motion.bend(self) -> Bend {
 pub fn Motion.seconds(self) -> F64 { F64(@ticks) / F64(ticks_a_second) }
 
 pub fn Motion.obey(edit self, order: Order) {
-  // No order adds to the count. A new twang only starts it again.
+  // No order adds to the counts. A new twang only starts them again.
   claim @contacts == (if @twangs == old @twangs { old @contacts } else { 0 })
+  claim @clinks == (if @twangs == old @twangs { old @clinks } else { 0 })
+  claim if @twangs != old @twangs { order is :release and old @state == :held }
 
   match order {
     :arrange(setup) => @arrange(setup)
@@ -114,6 +116,13 @@ pub fn Motion.step(edit self) -> Impacts {
   claim (result.contact is not none) == (old @half == :up and @half == :down)
   claim @contacts == old @contacts + (if result.contact is not none { 1 } else { 0 })
   claim @twangs == old @twangs
+
+  // A clink is the coin coming down on the strip from the air. Each of those is counted once too.
+  claim if result.clink is not none {
+    old @setup.coin is not none and old @coin.hop > 0.0 and @coin.hop == 0.0
+  }
+
+  claim @clinks == old @clinks + (if result.clink is not none { 1 } else { 0 })
 
   if @state != :swinging { return Impacts {} }
   @ticks += 1
