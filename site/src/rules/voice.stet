@@ -1,10 +1,11 @@
 // Turns a strip's motion into sound. There are no recordings: a slap rings the desk and the
 // strip's overtones, and between slaps the swing itself hums through the wood.
 import math { pi }
-import ./motion { Contact, Motion, tick }
+import ./motion { Contact, Motion, least_swing, tick }
 import ./pitch { frequency }
 import ./resonator { Resonator, Tone }
-import ./setup { Setup, farthest_hold, within }
+import ./setup { Hold, Setup, farthest_hold, within }
+import ./shape { Fraction }
 
 // The desk knocks at the same frequencies whatever hits it.
 const desk_tones = [
@@ -47,15 +48,38 @@ pub type Voice {
 pub fn Voice.new() -> Voice { Voice {} }
 
 pub fn Voice.slap(edit self, setup: Setup, contact: Contact) {
-  // A finger that's close to the edge leaves little to slap with.
-  force = contact.swing.pow(0.75) * (0.12 + 0.88 * (setup.hold / farthest_hold).sqrt())
+  // No slap is let off. Whatever the strip and its load, each of the desk's tones is struck once,
+  // with at least a hundredth of full force, and harder for a bigger swing.
+  claim every i in 0..desk_tones.size { Resonator.strike(tone: desk_tones[i]) called }
+  claim Resonator.strike.calls.size == desk_tones.size + overtone_ratios.size
+  claim before Resonator.strike(_, _, force, ticks_ago) {
+    force >= 0.01 and force >= 0.3 * contact.swing and ticks_ago == contact.ticks_ago
+  }
+
+  // A slap can't pass for a clink.
+  claim identical(@coin, old @coin)
+
+  force = slap_force(contact.swing, setup.hold)
   for i, tone in desk_tones { @desk[i].strike(tone, force, contact.ticks_ago) }
   for i in 0..overtone_ratios.size {
     @overtones[i].strike(overtone(setup, i), force, contact.ticks_ago)
   }
 }
 
+// It grows as the swing to the power of 3/4. A finger that's close to the edge leaves little to
+// slap with.
+fn slap_force(swing: Fraction, hold: Hold) -> F64 {
+  claim result >= 0.01 and result >= 0.3 * swing
+
+  // The last slap of a twang has less swing than this, and still has to be heard.
+  root = max(swing, least_swing).sqrt()
+  root * root.sqrt() * (0.12 + 0.88 * (hold / farthest_hold).sqrt())
+}
+
 pub fn Voice.clink(edit self, hardness: F64) {
+  // A clink can't pass for a slap, since it rings only the coin.
+  claim identical(self, Voice { ..old self, coin: @coin })
+
   for i, tone in coin_tones { @coin[i].strike(tone, hardness.pow(0.6), 0.0) }
 }
 
