@@ -30,6 +30,7 @@ const coin_tones = [
 ]
 
 const hum_level = 0.34
+const hum_fade = 0.006
 
 pub type Voice {
   desk: List<Resonator> = List.filled(desk_tones.size, Resonator()),
@@ -38,6 +39,10 @@ pub type Voice {
   // The hum fades in and out, so that letting go or catching the strip doesn't click like a slap.
   hum_wave: F64 = 0.0,
   hum_volume: F64 = 0.0,
+  // A new twang puts the strip somewhere else at once, and a hum that followed it there would
+  // thump. So what's left of the old hum fades out while the new one fades in.
+  twangs: Int = 0,
+  old_hum: F64 = 0.0,
   // It passes through two low-pass filters, or the corner where the strip lifts off would click
   // too.
   filters: [F64; 2] = [0.0, 0.0],
@@ -109,15 +114,20 @@ pub fn Voice.next_sample(edit self, motion: Motion) -> F64 {
 
 // The strip presses on the desk as it dips, and tugs at it more weakly as it lifts.
 fn Voice.next_hum(edit self, motion: Motion) -> F64 {
+  if replace(edit @twangs, motion.twangs) != motion.twangs {
+    @old_hum += @hum_wave * replace(edit @hum_volume, 0.0)
+  }
+
   is_swinging = motion.state == :swinging
   if is_swinging {
     @hum_wave = (pi * motion.progress).sin() * (if motion.half == :down { -1.0 } else { 0.45 })
   }
 
   target = if is_swinging { hum_level * motion.swing } else { 0.0 }
-  @hum_volume += (target - @hum_volume) * tick / 0.006
+  @hum_volume += (target - @hum_volume) * tick / hum_fade
+  @old_hum -= @old_hum * tick / hum_fade
 
-  var hum = @hum_wave * @hum_volume
+  var hum = @hum_wave * @hum_volume + @old_hum
   for edit filtered in @filters {
     filtered += (hum - filtered) * tick / 0.0004
     hum = filtered

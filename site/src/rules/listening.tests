@@ -1,0 +1,206 @@
+// Matches the blows that are in the wave with the ones that were counted, one for one.
+//
+// At a high pitch, each slap lands while the last is still ringing. But all of that ringing is in
+// tones below 16 kHz, and only the start of a blow has anything higher. So with those tones notched
+// out, each blow is a short click in silence. test/listen.mjs finds them in the same way.
+import math { pi }
+import ./helpers { full_pull }
+import ./instrument { Instrument }
+import ./motion { Motion, Order }
+import ./setup { Hold, Place, Putty, Setup }
+import ./shape { Bend, Fraction }
+import ./strips { Strip }
+import ./tricks { Trick }
+
+const notches = 15
+
+// How many samples a click goes on for after its blow. The fastest buzz has 32 between its slaps.
+const click_size = 2 * notches
+
+// The ringing and the hum leave less than this, and the softest slaps mostly have ten times as
+// much.
+const faintest_click = 2e-6
+
+// The samples that are part of a click.
+fn clicking(samples: [F32]) -> List<Bool> {
+  // The rounding of loud peaks is undone first, since that makes high tones too.
+  var wave = samples.map(sample => F64(sample) / (1.0 - F64(sample).powi(2)).sqrt())
+  for notch in 0..notches {
+    // These are Chebyshev's nodes between the cosines of 0 and 16 kHz, which let the least through.
+    cosine = 0.25 + 0.75 * (pi * (F64(notch) + 0.5) / F64(notches)).cos()
+    var last = 0.0, before_last = 0.0
+    for edit sample in wave {
+      notched = (sample - 2.0 * cosine * last + before_last) / (2.0 + 2.0 * cosine)
+      (before_last, last) = (last, sample)
+      sample = notched
+    }
+  }
+
+  wave.map(sample => sample.abs() > faintest_click)
+}
+
+// This knows nothing of when the blows were struck.
+fn blows_heard(samples: [F32]) -> Int {
+  var count = 0, next = 0
+  for i, is_clicking in clicking(samples) {
+    if is_clicking and i >= next { (count, next) = (count + 1, i + click_size + 1) }
+  }
+
+  count
+}
+
+// An instrument that's being recorded, beside a silent strip that gets the same orders. `slaps` and
+// `clinks` are the samples at which that one's counts went up.
+data Session {
+  instrument: Instrument,
+  strip: Motion,
+  samples: List<F32> = [],
+  slaps: List<Int> = [],
+  clinks: List<Int> = [],
+}
+
+fn Session.new(setup: Setup) -> Session {
+  Session { instrument: Instrument(Motion(setup)), strip: Motion(setup) }
+}
+
+fn Session.obey(edit self, orders: [Order]) {
+  @instrument.obey(orders)
+  for order in orders { @strip.obey(order) }
+}
+
+fn Session.run(edit self, ticks: Size) {
+  for i in 0..ticks {
+    (contacts, clinks) = (@strip.contacts, @strip.clinks)
+    _ = @strip.step()
+    if @strip.contacts > contacts { @slaps.push(@samples.size + i) }
+    if @strip.clinks > clinks { @clinks.push(@samples.size + i) }
+  }
+
+  var block = List.filled(ticks, F32(0.0))
+  @instrument.fill(edit block)
+  @samples.append(block)
+}
+
+fn Session.run_to_rest(edit self) {
+  while @strip.state == :swinging { @run(128) }
+  @run(480)
+}
+
+// Each counted slap clicks at its own moment, and nothing clicks at any other but a counted clink.
+fn Session.expect_match(self) {
+  expect @instrument.motion == @strip
+
+  var heard = clicking(@samples)
+  silent = @slaps.filter(at => not heard[at..=at + click_size].has(true))
+  expect silent == []
+
+  for at in @slaps + @clinks { heard[at..=at + click_size].fill(false) }
+  first_uncounted = heard.find(true)
+  expect first_uncounted is none
+}
+
+test "from the first slap to the faintest, each is heard once, up to the highest pitch" {
+  set_time_limit(2m)
+  setup = Setup { hold: each(4.0, 60.0), putty: each(none, Putty { place: 12.0, grams: 3.0 }) }
+  var session = Session(setup.with_strip(each(Strip.all)).slid_to(each(30.0, 70.0)))
+  session.obey([:pull(full_pull), :release])
+  session.run_to_rest()
+  session.expect_match()
+  expect blows_heard(session.samples) == session.strip.contacts > 50
+}
+
+test "that holds through every trick, on every strip" {
+  set_time_limit(2m)
+  (trick, setup) = (each(Trick.all), Setup { strip: each(Strip.all) })
+  var session = Session(setup)
+  var seconds = 0.0, twangs = 0
+  while seconds <= trick.seconds {
+    session.obey([:arrange(setup.slid_to(trick.overhang_at(seconds, setup)))])
+    due = trick.twangs_by(seconds)
+    if replace(edit twangs, due) < due { session.obey([:pull(Bend { amount: 0.9 }), :release]) }
+    session.run(800)
+    seconds += 1.0 / 60.0
+  }
+
+  session.run_to_rest()
+  session.expect_match()
+  expect blows_heard(session.samples) == session.slaps.size > 50
+}
+
+type Move = twang(Bend) | order(Order) | slide(Fraction) | hold(Hold) | putty(Putty?) | coin(Place?)
+
+fn orders_for(move: Move, setup: Setup) -> List<Order> {
+  match move {
+    :twang(bend) => [:pull(bend), :release]
+    :order(order) => [order]
+    :slide(share) => [:arrange(setup.slid_to(30.0 + 190.0 * share * share))]
+    :hold(hold) => [:arrange(Setup { ..setup, hold })]
+    :putty(putty) => [:arrange(Setup { ..setup, putty })]
+    :coin(coin) => [:arrange(Setup { ..setup, coin })]
+  }
+}
+
+// Twangs the strip, and then makes each move after its pause.
+fn play(setup: Setup, bend: Bend, moves: [(u8, Move)]) -> Session {
+  var session = Session(setup)
+  session.obey([:pull(bend), :release])
+  for (pause, move) in moves {
+    session.run(300 + 7 * Int(pause))
+    session.obey(orders_for(move, session.strip.setup))
+  }
+
+  session.run(1000)
+  session.obey([:hush])
+  session.run(480)
+  session
+}
+
+test "whatever the player does, and whenever, no slap is silent and no blow goes uncounted" (
+  setup: Setup,
+  bend: Bend,
+  moves: [(u8, Move); 6],
+) {
+  play(setup, bend, moves).expect_match()
+}
+
+test "a very faint slap is found under the ringing of loud ones" {
+  putty = Putty { place: 60.0, grams: 28.0 }
+  setup = Setup { strip: :hacksaw_blade, overhang: 33.775, hold: 35.39, putty, coin: 60.0 }
+  play(setup, Bend { amount: 0.9736084501166533 }, [
+    (4, :coin(36.76233469764054)),
+    (4, :hold(5.0)),
+    (5, :order(:release)),
+    (1, :twang(Bend { amount: 0.022584352808096786 })),
+  ]).expect_match()
+}
+
+test "a coin that lies still behind the finger adds nothing to the sound" {
+  setup = Setup { strip: each(Strip.all), overhang: 60.0, hold: 20.0 }
+  var bare = Session(setup), loaded = Session(Setup { ..setup, coin: 90.0 })
+  bare.obey([:pull(full_pull), :release])
+  loaded.obey([:pull(full_pull), :release])
+  bare.run(9600)
+  loaded.run(9600)
+  expect loaded.slaps.size > 10 and loaded.samples == bare.samples
+}
+
+test "twanging a strip that's still buzzing doesn't thump like a slap" {
+  var session = Session(Setup {})
+  session.obey([:pull(full_pull), :release])
+
+  // It's at the top of its first swing, and is snatched to the bottom.
+  session.run(630)
+  session.obey([:pull(full_pull), :release])
+  session.run(200)
+  jump = session.samples[678] - session.samples[630]
+  expect session.slaps == [] and blows_heard(session.samples) == 0 and jump.abs() < 0.1
+}
+
+test "catching the fastest strip, or twanging it again, is silent at any point of its cycle" {
+  var session = Session(Setup { strip: :wooden_ruler, overhang: 30.0, hold: 4.0 })
+  session.obey([:pull(full_pull), :release])
+  session.run(1000 + each(0..33))
+  session.obey([:pull(full_pull), each(Order.hush, Order.release)])
+  session.run_to_rest()
+  session.expect_match()
+}
