@@ -22,6 +22,7 @@ function tapSpeakers() {
   window.AudioContext = class extends AudioContext {
     constructor(options) {
       super(options)
+      window.speakers = this
       const bus = new GainNode(this)
       bus.connect(this.destination)
       this.audioWorklet.addModule("/recorder.js").then(() => {
@@ -55,6 +56,25 @@ function countSlaps(samples) {
     }
   }
   return count
+}
+
+// The samples at which blows land, at any pitch. site/src/rules/listening.tests says how it works.
+function findBlows(samples) {
+  const notches = 15
+  let wave = samples.map(sample => sample / Math.sqrt(1 - sample * sample))
+  for (let notch = 0; notch < notches; notch++) {
+    const cosine = 0.25 + 0.75 * Math.cos(Math.PI * (notch + 0.5) / notches)
+    wave = wave.map((sample, i) =>
+      (sample - 2 * cosine * (wave[i - 1] ?? 0) + (wave[i - 2] ?? 0)) / (2 + 2 * cosine))
+  }
+  const blows = []
+  for (let i = 2 * notches; i < wave.length; i++) {
+    if (Math.abs(wave[i]) > 2e-6) {
+      blows.push(i)
+      i += 2 * notches
+    }
+  }
+  return blows
 }
 
 async function serveSite() {
@@ -98,31 +118,57 @@ async function openPage(send, url, prepare) {
     }
   }
   const click = async label => {
-    const { x, y } = await read(`[...document.querySelectorAll("button")]
-      .find(button => button.textContent === "${label}").getBoundingClientRect().toJSON()`)
+    const { x, y } = await read(`{
+      const button = [...document.querySelectorAll("button")]
+        .find(button => button.textContent === "${label}")
+      button.scrollIntoView({ block: "center", behavior: "instant" })
+      button.getBoundingClientRect().toJSON()
+    }`)
     for (const type of ["mousePressed", "mouseReleased"]) {
       await command("Input.dispatchMouseEvent", { type, x: x + 15, y: y + 15, button: "left", clickCount: 1 })
     }
   }
+  const slide = (label, value) => read(`{
+    const slider = document.querySelector('input[aria-label="${label}"]')
+    slider.value = ${value}
+    slider.dispatchEvent(new Event("input", { bubbles: true }))
+  }`)
   await command("Page.enable")
   await command("Page.addScriptToEvaluateOnNewDocument", { source: `(${prepare})()` })
   await command("Page.navigate", { url })
   await until(`window.isReady && document.querySelector("button")`)
-  return { read, until, click }
+  return { read, until, click, slide }
 }
 
-// Twangs the ruler, does `meanwhile`, and waits for the sound to die away.
-async function twang(page, meanwhile = async () => {}) {
+// Presses a button that twangs, does `meanwhile`, and waits for the sound to die away.
+async function record(page, button, meanwhile = async () => {}) {
   await page.read("heard.length = 0")
-  await page.click("Twang")
+  await page.click(button)
   await page.until(`document.querySelector(".blur")`)
   await meanwhile()
   await page.until(`!document.querySelector(".blur")`)
   await sleep(500)
-  return {
-    counted: Number(await page.read(`document.querySelector(".slaps .figure").textContent`)),
-    heard: countSlaps(await page.read("heard")),
-  }
+  return { counted: await figure(page, ".slaps .figure"), samples: await page.read("heard") }
+}
+
+async function figure(page, selector) {
+  const text = await page.read(`document.querySelector("${selector}").textContent`)
+  return Number(text.replace(/[^\d.]/g, ""))
+}
+
+async function twang(page, meanwhile) {
+  const { counted, samples } = await record(page, "Twang", meanwhile)
+  return { counted, heard: countSlaps(samples) }
+}
+
+// Plays a twang or a trick, and returns its blows, which have to be the slaps on the screen.
+async function expectMatch(page, button, what) {
+  const { counted, samples } = await record(page, button)
+  const blows = findBlows(samples)
+  assert(counted > 100)
+  assert.equal(blows.length, counted, `${what}: ${blows.length} heard, ${counted} counted`)
+  console.log(`${what}: ${counted} slaps were heard and counted.`)
+  return blows
 }
 
 async function checkAloud(page) {
@@ -141,6 +187,39 @@ async function checkAloud(page) {
   console.log(`${first.heard} slaps were heard, and ${first.counted} were counted.`)
 }
 
+async function checkHighPitches(page) {
+  await page.click("Hacksaw blade")
+  await expectMatch(page, "The wobble", "The hacksaw blade's wobble")
+
+  await page.click("Wooden ruler")
+  await page.slide("Over the edge", 30)
+  await page.slide("Finger from the edge", 4)
+  const blows = await expectMatch(page, "Twang", "The highest pitch")
+
+  // This also fails if the browser plays the samples at another rate than they were made for.
+  const seconds = (blows.at(-1) - blows[0]) / await page.read("speakers.sampleRate")
+  const [heard, shown] = [(blows.length - 1) / seconds, await figure(page, ".pitch .figure")]
+  assert(shown > 1400 && Math.abs(heard - shown) < 1, `${heard} Hz was heard, and ${shown} Hz shown`)
+
+  await page.slide("Putty's weight", 5)
+  await expectMatch(page, "The swoop", "A swoop with putty")
+}
+
+// A phone does this for a call. The twang then ends in silence, while the audio thread still has the
+// strip in mid-swing.
+async function checkInterrupted(page) {
+  await record(page, "Twang", () => page.read("speakers.suspend()"))
+
+  // A slow message gives the audio thread time to play that strip, if it's allowed to.
+  await page.read(`{
+    const post = MessagePort.prototype.postMessage
+    MessagePort.prototype.postMessage = function (...message) {
+      setTimeout(() => post.apply(this, message), 50)
+    }
+  }`)
+  await expectMatch(page, "Twang", "The twang after an interruption")
+}
+
 async function checkWithoutSound(page) {
   await page.until(`document.body.textContent.includes("you can only watch")`)
   assert((await twang(page)).counted > 100)
@@ -156,9 +235,12 @@ const chromium = spawn(
   { stdio: ["ignore", "ignore", "ignore", "pipe", "pipe"] },
 )
 const send = connectTo(chromium)
-const deadline = setTimeout(() => { chromium.kill(); throw new Error("The page got stuck.") }, 120_000)
+const deadline = setTimeout(() => { chromium.kill(); throw new Error("The page got stuck.") }, 180_000)
 try {
-  await checkAloud(await openPage(send, url, tapSpeakers))
+  const page = await openPage(send, url, tapSpeakers)
+  await checkAloud(page)
+  await checkHighPitches(page)
+  await checkInterrupted(page)
   await checkWithoutSound(await openPage(send, url, removeSpeakers))
 } finally {
   send("Browser.close")

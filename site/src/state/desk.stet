@@ -90,7 +90,12 @@ fn play_aloud() {
     if @strip.state != :swinging { stalled_for = 0.0 }
     was_aloud = replace(edit is_aloud, context.state == :running and stalled_for < longest_stall)
     if is_aloud {
-      if not was_aloud { node.connect(context.destination) }
+      if not was_aloud {
+        // The audio thread may still have a twang that was cut off, which nobody is counting now.
+        await instrument.run((edit it) => { it = Instrument(Motion(Setup {})) })
+        node.connect(context.destination)
+      }
+
       ticks_before = @strip.ticks
       await move_aloud(edit instrument, starts_afresh: not was_aloud)
       stalled_for = if @strip.ticks == ticks_before { stalled_for + min(seconds, 0.1) } else { 0.0 }
