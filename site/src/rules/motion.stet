@@ -63,6 +63,14 @@ pub fn Motion.obey(edit self, order: Order) {
   claim @clinks == (if @twangs == old @twangs { old @clinks } else { 0 })
   claim if @twangs != old @twangs { order is :release and old @state == :held }
 
+  // The strip is set up exactly as it's told. Only a swinging one takes time to slide there.
+  claim if order is :arrange(wanted) {
+    @goal == wanted.overhang
+      and @setup == Setup { ..wanted, overhang: @setup.overhang }
+      and @setup.overhang
+        == (if @state == :swinging { old @setup.overhang } else { wanted.overhang })
+  }
+
   match order {
     :arrange(setup) => @arrange(setup)
     :pull(bend) => @pull(bend)
@@ -123,6 +131,10 @@ pub fn Motion.step(edit self) -> Impacts {
   }
 
   claim @clinks == old @clinks + (if result.clink is not none { 1 } else { 0 })
+
+  // Swinging changes nothing in the setup, apart from finishing a slide.
+  claim @setup == Setup { ..old @setup, overhang: @setup.overhang } and identical(@goal, old @goal)
+  claim if old @setup.overhang == @goal { @setup.overhang == @goal }
 
   if @state != :swinging { return Impacts {} }
   @ticks += 1

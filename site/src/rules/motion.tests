@@ -111,3 +111,13 @@ test "moving the coin in the middle of a twang doesn't launch it" {
     expect strip.coin.hop < 80.0
   }
 }
+
+test "a slide passes through the lengths between, and not from step to step" {
+  var strip = twanged(Setup { overhang: 120.0 })
+  strip.obey(:arrange(Setup { overhang: 119.0 }))
+  for _ in 0..2000 {
+    before = strip.setup.overhang
+    _ = strip.step()
+    expect before - 0.002 < strip.setup.overhang < before
+  }
+}

@@ -33,21 +33,29 @@ pub fn Setup.reach(self) -> F64 { @overhang + @hold }
 // The strip stops just where it's put, unless that's past the end of its travel.
 pub fn Setup.slid_to(self, overhang: F64) -> Setup {
   claim if @strip.shortest() <= overhang <= @strip.longest() { result.overhang == overhang }
+  claim result == Setup { ..self, overhang: result.overhang }
 
   Setup { ..self, overhang: within(overhang, @strip.shortest(), @strip.longest()) }
 }
 
 pub fn Setup.held_at(self, hold: F64) -> Setup {
   claim if nearest_hold <= hold <= farthest_hold { result.hold == hold }
+  claim result == Setup { ..self, hold: result.hold }
 
   Setup { ..self, hold: within(hold, nearest_hold, farthest_hold) }
 }
 
 pub fn Setup.with_strip(self, strip: Strip) -> Setup {
+  claim if strip.shortest() <= @overhang <= strip.longest() { result.overhang == @overhang }
+
   Setup { ..self, strip, overhang: within(@overhang, strip.shortest(), strip.longest()) }
 }
 
-pub fn nearest_place_to(from_tip: F64) -> Place { within(from_tip, nearest_place, farthest_place) }
+pub fn nearest_place_to(from_tip: F64) -> Place {
+  claim if nearest_place <= from_tip <= farthest_place { result == from_tip }
+
+  within(from_tip, nearest_place, farthest_place)
+}
 
 // Like `clamp`, but even a NaN ends up in the range.
 pub fn within(value: F64, low: F64, high: F64) -> F64 {

@@ -36,11 +36,16 @@ pub live has_swooped = @slid_in > 20.0
 live is_busy = @strip.state == :swinging or not @orders.is_empty()
 
 pub fn arrange(wanted: Setup) {
+  // The strip is sent just what was asked for.
+  claim @arranged == wanted and identical(@orders, old @orders + [:arrange(wanted)])
+
   @arranged = wanted
   @orders.push(:arrange(wanted))
 }
 
 pub fn slide_to(overhang: F64) {
+  claim @arranged == (old @arranged).slid_to(overhang)
+
   @player_moves += 1
   if @strip.state == :swinging and overhang < @arranged.overhang {
     @slid_in += @arranged.overhang - overhang

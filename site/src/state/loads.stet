@@ -24,6 +24,13 @@ pub fn set_on(load: Load, is_wanted: Bool) {
 }
 
 pub fn put_at(load: Load, from_tip: F64) {
+  // A load stays just where it's put.
+  claim if load == :putty {
+    desk.arranged.putty?.place == some(nearest_place_to(from_tip))
+  }
+
+  claim if load == :coin { desk.arranged.coin == some(nearest_place_to(from_tip)) }
+
   match load {
     :putty => @lump.place = nearest_place_to(from_tip)
     :coin => @coin_place = nearest_place_to(from_tip)

@@ -30,6 +30,15 @@ type Grip =
 var grips = Map<Int, Grip>()
 
 pub fn press(pointer: Int, part: Part, at: Point) {
+  // A grip remembers exactly where the strip or the finger was beside the pointer.
+  claim if part == :finger {
+    identical(@grips.get(pointer), some(:holding(desk.arranged.hold + at.x)))
+  }
+
+  claim if part == :shaft {
+    identical(@grips.get(pointer), some(:sliding(desk.arranged.overhang - at.x)))
+  }
+
   @grips[pointer] = match part {
     :free_end => :undecided(at)
     :shaft => sliding_from(at)
@@ -47,9 +56,22 @@ pub fn carried_to(load: Load) -> Point? {
   none
 }
 
-fn sliding_from(at: Point) -> Grip { :sliding(desk.arranged.overhang - at.x) }
+fn sliding_from(at: Point) -> Grip {
+  claim result is :sliding(offset) and identical(offset, desk.arranged.overhang - at.x)
+
+  :sliding(desk.arranged.overhang - at.x)
+}
 
 pub fn move(pointer: Int, to: Point) {
+  // A dragged strip or finger goes just where the pointer takes it, with no rounding.
+  claim if old @grips.get(pointer) is some(:sliding(offset)) {
+    desk.arranged == (old desk.arranged).slid_to(to.x + offset) and identical(@grips, old @grips)
+  }
+
+  claim if old @grips.get(pointer) is some(:holding(offset)) {
+    desk.arranged == (old desk.arranged).held_at(offset - to.x) and identical(@grips, old @grips)
+  }
+
   if @grips.get(pointer) is some(:undecided(from)) { @grips[pointer] = decide(from, to) }
   match @grips.get(pointer) else return {
     :undecided(_) => {}
