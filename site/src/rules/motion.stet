@@ -146,6 +146,11 @@ pub fn Motion.step(edit self) -> Impacts {
 }
 
 fn Motion.swing_on(edit self) -> Contact? {
+  // Until it turns, the strip keeps the time of the frequency that's been worked out.
+  claim if @half == old @half {
+    @progress == old @progress + 2.0 * frequency(@setup, @half) * tick
+  }
+
   pace = @pace()
   progress = @progress + pace
   if progress < 1.0 {

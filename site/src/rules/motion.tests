@@ -21,6 +21,16 @@ test "the strip slaps the desk once a cycle" {
   expect F64(moving.contacts).is_near(pitch(setup), 1.0)
 }
 
+test "with any setup, slaps are a cycle apart to a thousandth of a tick" (setup: Setup) {
+  var strip = twanged(setup)
+  var moments = List<F64>()
+  while moments.size < 2 and strip.state == :swinging {
+    if strip.step().contact is some(contact) { moments.push(F64(strip.ticks) - contact.ticks_ago) }
+  }
+
+  expect (moments[1] - moments[0]).is_near(48_000.0 / pitch(setup), 0.001)
+}
+
 test "it spends four times as long up when that length is twice as long" {
   var strip = twanged(Setup { overhang: 60.0, hold: 60.0 })
   var ticks_up = 0

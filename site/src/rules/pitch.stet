@@ -6,6 +6,9 @@ import ./setup { Setup, coin_grams }
 pub type Half = down | up
 
 pub fn free_length(setup: Setup, half: Half) -> F64 {
+  claim result == setup.overhang + (if half == :up { setup.hold } else { 0.0 })
+  claim 30.0 <= result <= 280.0
+
   match half {
     :down => setup.overhang
     :up => setup.reach()
@@ -21,12 +24,16 @@ pub fn share_of_bend(from_tip: F64, length: F64) -> F64 {
 
 // How much a gram at this point adds to the mass that swings.
 pub fn leverage(from_tip: F64, length: F64) -> F64 {
+  claim if 0.0 <= from_tip <= 120.0 and 30.0 <= length <= 280.0 { 0.0 <= result <= 1.01 }
+
   share = share_of_bend(from_tip, length)
   share * share
 }
 
 // The mass that would swing in the same way if it were all at the tip, by Rayleigh's method.
 fn swinging_grams(setup: Setup, length: F64) -> F64 {
+  claim if 30.0 <= length <= 280.0 { 0.25 <= result <= 100.0 }
+
   strip = setup.strip
   var grams = 33.0 / 140.0 * strip.grams_a_millimeter() * length
   grams += strip.bowl_grams() * leverage(strip.bowl / 2.0, length)
@@ -38,12 +45,35 @@ fn swinging_grams(setup: Setup, length: F64) -> F64 {
 // The frequency, in hertz, that the strip would have if both halves of its cycle were like this
 // one.
 pub fn frequency(setup: Setup, half: Half) -> F64 {
+  // Nothing comes between the beam's equation and the pitch, so it can't be pulled toward a note.
+  spec free = free_length(setup, half)
+  claim solves_beam(result, setup.strip.rigidity(), swinging_grams(setup, free), free)
+  claim 0.5 <= result <= 5000.0
+
   length = free_length(setup, half)
-  stiffness = 3.0 * setup.strip.rigidity() / (length * length * length)
-  (stiffness / swinging_grams(setup, length)).sqrt() / tau
+  beam_hertz(setup.strip.rigidity(), swinging_grams(setup, length), length)
+}
+
+// A mass on the end of a beam swings so that ω² m L³ = 3 EI. This allows only for the floats'
+// error.
+spec fn solves_beam(hertz: F64, rigidity: F64, grams: F64, length: F64) -> Bool {
+  omega = tau * hertz
+  (omega * omega * grams * length * length * length - 3.0 * rigidity).abs() <= 1e-12 * rigidity
+}
+
+fn beam_hertz(rigidity: F64, grams: F64, length: F64) -> F64 {
+  proved require 5e10 <= rigidity <= 1e12 and 0.25 <= grams <= 100.0 and 30.0 <= length <= 280.0
+  claim solves_beam(result, rigidity, grams, length)
+  claim 0.5 <= result <= 5000.0
+
+  stiffness = 3.0 * rigidity / (length * length * length)
+  (stiffness / grams).sqrt() / tau
 }
 
 // Cycles a second, where a cycle is half a swing at each of the two lengths.
 pub fn pitch(setup: Setup) -> F64 {
+  spec seconds = 0.5 / frequency(setup, :down) + 0.5 / frequency(setup, :up)
+  claim (result * seconds - 1.0).abs() <= 1e-12
+
   1.0 / (0.5 / frequency(setup, :down) + 0.5 / frequency(setup, :up))
 }

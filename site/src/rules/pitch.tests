@@ -14,6 +14,37 @@ test "a bare strip is within 2% of the textbook, at each of its lengths" {
   expect (frequency(ruler, :down) / textbook_hertz(1.1e10, 720.0, 0.0024, 0.2)).is_near(1.0, 0.02)
 }
 
+// Rayleigh's method done the long way, in SI units, with figures that the program doesn't supply.
+fn plain_hertz(setup: Setup, millimeters: F64) -> F64 {
+  (modulus, density, width, thickness, bowl_kilograms) = match setup.strip {
+    :plastic_ruler => (3.2e9, 1190.0, 0.03, 0.0025, 0.0)
+    :wooden_ruler => (1.1e10, 720.0, 0.028, 0.0024, 0.0)
+    :spoon => (1.93e11, 7900.0, 0.009, 0.0018, 0.012)
+    :hacksaw_blade => (2.1e11, 7850.0, 0.0125, 0.00065, 0.0)
+  }
+
+  // Each mass is its kilograms, and its meters from the tip.
+  length = millimeters / 1000.0
+  slice = density * width * thickness * length / 1000.0
+  var masses = List.filled_by(1000, i => (slice, (F64(i) + 0.5) / 1000.0 * length))
+  masses.push((bowl_kilograms, 0.025))
+  if setup.putty is some(putty) { masses.push((putty.grams / 1000.0, putty.place / 1000.0)) }
+  if setup.coin is some(place) { masses.push((0.005, place / 1000.0)) }
+
+  var swinging = 0.0
+  for (kilograms, from_tip) in masses {
+    x = max(length - from_tip, 0.0)
+    swinging += kilograms * (x * x * (3.0 * length - x) / (2.0 * length.powi(3))).powi(2)
+  }
+
+  (modulus * width * thickness.powi(3) / (4.0 * length.powi(3)) / swinging).sqrt() / tau
+}
+
+test "every strip, with any load, has the pitch that a plain sum gives" (setup: Setup) {
+  (down, up) = (plain_hertz(setup, setup.overhang), plain_hertz(setup, setup.overhang + setup.hold))
+  expect (pitch(setup) * (0.5 / down + 0.5 / up)).is_near(1.0, 1e-5)
+}
+
 test "a cycle takes half a period at each length" {
   // The length doubles on the way up, so that half takes four times as long.
   ruler = Setup { overhang: 60.0, hold: 60.0 }

@@ -33,6 +33,14 @@ pub fn Strip.shortest(self) -> F64 { max(30.0, @bowl + 5.0) }
 pub fn Strip.longest(self) -> F64 { @length - 80.0 }
 
 // The strip's resistance to bending, which engineers write as EI.
-pub fn Strip.rigidity(self) -> F64 { @material.modulus * @width * @thickness.powi(3) / 12.0 }
+pub fn Strip.rigidity(self) -> F64 {
+  claim 5e10 <= result <= 1e12
 
-pub fn Strip.grams_a_millimeter(self) -> F64 { @material.density / 1000.0 * @width * @thickness }
+  @material.modulus * @width * (@thickness * @thickness * @thickness) / 12.0
+}
+
+pub fn Strip.grams_a_millimeter(self) -> F64 {
+  claim 0.04 <= result <= 0.2
+
+  @material.density / 1000.0 * @width * @thickness
+}
