@@ -42,6 +42,29 @@ pub fn drag_to(tab: BrowserTab, x: F64, y: F64) {
   settle()
 }
 
+// Whether any line between these points is in the wood, where x is below zero and y is above it, as
+// it is on the screen. A drawing's figures are rounded to hundredths.
+pub fn enters_wood(points: [Point]) -> Bool {
+  for i, to in points {
+    from = points[max(i - 1, 0)]
+    for step in 0..=4 {
+      (x, y) =
+        (from.x + (to.x - from.x) * F64(step) / 4.0, from.y + (to.y - from.y) * F64(step) / 4.0)
+      if x < -0.011 and y > 0.011 { return true }
+    }
+  }
+
+  false
+}
+
+expect enters_wood([Point { x: -3.0, y: 0.0 }, Point { x: 0.0, y: 3.0 }])
+
+expect not enters_wood([
+  Point { x: -3.0, y: 0.0 },
+  Point { x: 0.0, y: 0.0 },
+  Point { x: 0.0, y: 3.0 },
+])
+
 // The corners of an SVG polygon or polyline.
 pub fn points_of(tab: BrowserTab, selector: Str) -> List<Point> {
   points = tab.attribute(css(selector), "points") else panic("it has no points")

@@ -45,6 +45,7 @@ pub fn height(setup: Setup, bend: Bend, x: F64) -> F64 {
 // How far the bottom of a spoon's bowl hangs below the strip's line.
 pub fn belly(strip: Strip, from_tip: F64) -> F64 {
   claim if from_tip >= strip.bowl { result == 0.0 }
+  claim result >= 0.0
 
   if not (0.0 < from_tip < strip.bowl) { return 0.0 }
   along = from_tip / strip.bowl
@@ -61,7 +62,7 @@ fn point_under(setup: Setup, bend: Bend, x: F64) -> Point {
 
 // A straight line misses the wood if all of it is above the desk, or all of it is past the edge.
 // It isn't enough for its two ends to be clear, since it could cut the corner between them.
-spec fn misses_wood(from: Point, to: Point) -> Bool {
+pub spec fn misses_wood(from: Point, to: Point) -> Bool {
   (from.y >= 0.0 and to.y >= 0.0) or (from.x >= 0.0 and to.x >= 0.0)
 }
 

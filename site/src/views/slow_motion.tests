@@ -1,6 +1,6 @@
 // These read the drawings back, where y runs down the screen.
 import test_tabs { BrowserTab, css, wait }
-import ../page_helpers { open_desk, points_of, set_slider }
+import ../page_helpers { enters_wood, open_desk, points_of, set_slider }
 
 with test_tabs
 
@@ -9,8 +9,9 @@ fn number(tab: BrowserTab, selector: Str, attribute: Str) -> F64 {
 }
 
 test "the strip is never drawn inside the wood, though it dips below the desk and lifts off it" {
+  set_time_limit(2m)
   tab = open_desk()
-  tab.click(each("Plastic ruler", "Spoon"))
+  tab.click(each("Plastic ruler", "Wooden ruler", "Spoon", "Hacksaw blade"))
   set_slider(tab, "Over the edge", "55")
   set_slider(tab, "Finger from the edge", "60")
   tab.click("Twang")
@@ -19,6 +20,10 @@ test "the strip is never drawn inside the wood, though it dips below the desk an
     wait(50ms)
     points = points_of(tab, ".whole")
     expect points.all(point => point.x > 0.0 or point.y <= 0.0)
+    for part in [".whole", ".free", ".extreme.down", ".extreme.up"] {
+      expect not enters_wood(points_of(tab, part))
+    }
+
     has_dipped = has_dipped or points.any(point => point.x == 55.0 and point.y > 2.0)
     has_lifted = has_lifted or points.all(point => point.x != 0.0 or point.y < -0.5)
   }
@@ -27,6 +32,7 @@ test "the strip is never drawn inside the wood, though it dips below the desk an
 
   // The strip's origin is the corner of the wood.
   (edge, top) = (number(tab, ".wood", "width"), number(tab, ".wood", "y"))
+  expect number(tab, ".wood", "x") == 0.0
   placement = tab.attribute(css(".zoomed"), "transform") else ""
   expect placement.starts_with("translate({edge} {top})")
 }

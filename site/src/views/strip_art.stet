@@ -2,22 +2,34 @@
 import math { pi }
 import ./drawing { coordinates, polygon, project, segment }
 import ../rules/setup { Setup }
-import ../rules/shape { Bend, Point, belly, height, underside }
+import ../rules/shape { Bend, Point, belly, height, misses_wood, underside }
 import ../rules/strips { Strip }
 
 // A slice across the strip.
 data Rib { x: F64, bottom: F64, top: F64, half_width: F64 }
 
 fn ribs(setup: Setup, bend: Bend) -> List<Rib> {
-  underside(setup, bend).map(point => {
-    from_tip = setup.overhang - point.x
-    Rib {
-      x: point.x,
-      bottom: point.y,
-      top: point.y + belly(setup.strip, from_tip) + setup.strip.thickness,
-      half_width: half_width(setup.strip, from_tip),
-    }
-  })
+  // Neither the bottom nor the top of what's drawn passes through the wood.
+  claim every i in 1..result.size {
+    (a, b) = (result[i - 1], result[i])
+    misses_wood(Point { x: a.x, y: a.bottom }, Point { x: b.x, y: b.bottom })
+      and misses_wood(Point { x: a.x, y: a.top }, Point { x: b.x, y: b.top })
+  }
+
+  underside(setup, bend).map(point => rib_at(setup, point))
+}
+
+fn rib_at(setup: Setup, point: Point) -> Rib {
+  claim identical((result.x, result.bottom), (point.x, point.y))
+  claim if point.y >= 0.0 { result.top >= 0.0 }
+
+  from_tip = setup.overhang - point.x
+  Rib {
+    x: point.x,
+    bottom: point.y,
+    top: point.y + belly(setup.strip, from_tip) + setup.strip.thickness,
+    half_width: half_width(setup.strip, from_tip),
+  }
 }
 
 fn half_width(strip: Strip, from_tip: F64) -> F64 {
