@@ -192,9 +192,13 @@ async function checkHighPitches(page) {
   await expectMatch(page, "The wobble", "The hacksaw blade's wobble")
 
   await page.click("Wooden ruler")
-  await page.slide("Over the edge", 30)
+  await page.slide("Over the edge", 30.0123)
   await page.slide("Finger from the edge", 4)
   const blows = await expectMatch(page, "Twang", "The highest pitch")
+
+  // The audio thread kept that length exactly. The strip can be grabbed to 30 mm past its tip.
+  const reach = await page.read(`document.querySelector(".free-end").getAttribute("width")`)
+  assert(Math.abs(reach - 60.0123) < 1e-9, `The strip reaches to ${reach - 30} mm`)
 
   // This also fails if the browser plays the samples at another rate than they were made for.
   const seconds = (blows.at(-1) - blows[0]) / await page.read("speakers.sampleRate")

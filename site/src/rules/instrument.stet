@@ -8,6 +8,8 @@ pub fn Instrument.new(motion: Motion) -> Instrument { Instrument { motion } }
 
 pub fn Instrument.obey(edit self, orders: [Order]) {
   claim Voice.slap never called and Voice.clink never called
+  claim every order in orders { Motion.obey(order: order) called }
+  claim Motion.obey.calls.size == orders.size
 
   for order in orders { @motion.obey(order) }
 }

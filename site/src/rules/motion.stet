@@ -71,6 +71,11 @@ pub fn Motion.obey(edit self, order: Order) {
         == (if @state == :swinging { old @setup.overhang } else { wanted.overhang })
   }
 
+  // No other order moves a strip that has got there.
+  claim if order is not :arrange(_) and old @setup.overhang == old @goal {
+    @setup == old @setup and @goal == old @goal
+  }
+
   match order {
     :arrange(setup) => @arrange(setup)
     :pull(bend) => @pull(bend)
@@ -131,6 +136,11 @@ pub fn Motion.step(edit self) -> Impacts {
   }
 
   claim @clinks == old @clinks + (if result.clink is not none { 1 } else { 0 })
+
+  // Until it turns, a swinging strip moves on by one tick of its frequency, and never skips one.
+  claim if old @state == :swinging and @half == old @half {
+    @progress == old @progress + 2.0 * frequency(@setup, @half) * tick
+  }
 
   // Swinging changes nothing in the setup, apart from finishing a slide.
   claim @setup == Setup { ..old @setup, overhang: @setup.overhang } and identical(@goal, old @goal)

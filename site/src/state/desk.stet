@@ -45,6 +45,7 @@ pub fn arrange(wanted: Setup) {
 
 pub fn slide_to(overhang: F64) {
   claim @arranged == (old @arranged).slid_to(overhang)
+  claim identical(@orders, old @orders + [:arrange(@arranged)])
 
   @player_moves += 1
   if @strip.state == :swinging and overhang < @arranged.overhang {
