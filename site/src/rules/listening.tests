@@ -184,6 +184,17 @@ test "a coin that lies still behind the finger adds nothing to the sound" {
   expect loaded.slaps.size > 10 and loaded.samples == bare.samples
 }
 
+fn sound_alike(one: Setup, other: Setup, bend: Bend) -> Bool {
+  pause = (u8(255), Move.order(:release))
+  play(one, bend, [pause]).samples == play(other, bend, [pause]).samples
+}
+
+test "putty that's behind the finger doesn't muffle the sound" {
+  setup = Setup { overhang: 60.0, hold: 20.0 }
+  loaded = Setup { ..setup, putty: Putty { place: 120.0, grams: 30.0 } }
+  expect sound_alike(loaded, setup, full_pull)
+}
+
 test "twanging a strip that's still buzzing doesn't thump like a slap" {
   var session = Session(Setup {})
   session.obey([:pull(full_pull), :release])
