@@ -7,7 +7,7 @@ import math { pi }
 import ./helpers { full_pull }
 import ./instrument { Instrument }
 import ./motion { Motion, Order }
-import ./setup { Hold, Place, Putty, Setup }
+import ./setup { Hold, Place, Putty, PuttyGrams, Setup, farthest_place, nearest_place_to }
 import ./shape { Bend, Fraction }
 import ./strips { Strip }
 import ./tricks { Trick }
@@ -193,6 +193,22 @@ test "putty that's behind the finger doesn't muffle the sound" {
   setup = Setup { overhang: 60.0, hold: 20.0 }
   loaded = Setup { ..setup, putty: Putty { place: 120.0, grams: 30.0 } }
   expect sound_alike(loaded, setup, full_pull)
+}
+
+test "any load changes the sound if it's in front of the finger, and not at all if it's behind" (
+  drawn: Setup,
+  grams: PuttyGrams,
+  share: Fraction,
+) {
+  // The finger has to be among the places where a load can go.
+  bare = Setup { ..drawn, putty: none, coin: none }.slid_to(min(drawn.overhang, 119.0 - drawn.hold))
+  behind = nearest_place_to(bare.reach() + share * (farthest_place - bare.reach()))
+  in_front = nearest_place_to(share * (bare.reach() - 5.0))
+  for place in [behind, in_front] {
+    for loaded in [Setup { ..bare, putty: Putty { place, grams } }, Setup { ..bare, coin: place }] {
+      expect sound_alike(loaded, bare, full_pull) == (place == behind)
+    }
+  }
 }
 
 test "twanging a strip that's still buzzing doesn't thump like a slap" {
