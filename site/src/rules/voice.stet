@@ -5,7 +5,7 @@ import ./motion { Contact, Motion, least_swing, tick }
 import ./pitch { frequency }
 import ./resonator { Resonator, Tone }
 import ./setup { Hold, Setup, farthest_hold, within }
-import ./shape { Fraction }
+import ./shape { Fraction, fraction }
 
 // The desk knocks at the same frequencies whatever hits it.
 const desk_tones = [
@@ -90,7 +90,7 @@ pub fn Voice.clink(edit self, hardness: F64) {
 
 fn overtone(setup: Setup, index: Int) -> Tone {
   material = setup.strip.material
-  muffling = 1.0 + (setup.putty?.grams else 0.0) / 6.0
+  muffling = 1.0 + shaken_putty_grams(setup) / 6.0
 
   // A load drags the lowest frequency down, but has much less effect on the overtones.
   bare = Setup { ..setup, putty: none, coin: none }
@@ -99,6 +99,12 @@ fn overtone(setup: Setup, index: Int) -> Tone {
     fade: material.ring / muffling / (1.0 + 0.3 * F64(index)),
     level: 0.26 * (material.brightness / muffling.sqrt()).powi(index),
   }
+}
+
+// The overtones shake all of the free length, except close to the finger.
+fn shaken_putty_grams(setup: Setup) -> F64 {
+  putty = setup.putty else return 0.0
+  putty.grams * fraction((setup.reach() - putty.place) / 20.0)
 }
 
 pub fn Voice.next_sample(edit self, motion: Motion) -> F64 {
