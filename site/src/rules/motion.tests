@@ -122,6 +122,16 @@ test "moving the coin in the middle of a twang doesn't launch it" {
   }
 }
 
+test "nor does moving it in from the tip, at any point of its hop" {
+  var strip = twanged(Setup { coin: 12.0 })
+  run(edit strip, 2000 + 300 * each(0..6))
+  strip.obey(:arrange(Setup { coin: 120.0 }))
+  for _ in 0..ticks_a_second / 4 {
+    _ = strip.step()
+    expect strip.coin.hop < 80.0
+  }
+}
+
 test "a slide passes through the lengths between, and not from step to step" {
   var strip = twanged(Setup { overhang: 120.0 })
   strip.obey(:arrange(Setup { overhang: 119.0 }))
