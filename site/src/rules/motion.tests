@@ -1,7 +1,7 @@
 import ./helpers { twanged }
 import ./pitch { pitch }
 import ./setup { Putty }
-import ./shape { height }
+import ./shape { height, travel }
 import ./strips { Strip }
 
 fn run(edit strip: Motion, ticks: Int) {
@@ -129,6 +129,28 @@ test "nor does moving it in from the tip, at any point of its hop" {
   for _ in 0..ticks_a_second / 4 {
     _ = strip.step()
     expect strip.coin.hop < 80.0
+  }
+}
+
+// The best bounce leaves the top of the tip's swing and rises by about 1.3 times that height again,
+// while the tip dips away under it.
+fn highest_bounce(setup: Setup) -> F64 { 2.3 * travel(setup, :up) + travel(setup, :down) }
+
+test "whatever is changed in mid-twang, the coin goes no higher than a bounce can take it" (
+  first: Setup,
+  first_place: Place,
+  changes: [(u8, Setup, Place); 3],
+) {
+  var strip = twanged(Setup { ..first, coin: first_place })
+  var ceiling = 0.0
+  for (pause, setup, place) in changes {
+    for _ in 0..4000 + 8 * Int(pause) {
+      _ = strip.step()
+      ceiling = max(ceiling, highest_bounce(strip.setup))
+      expect strip.coin.hop < ceiling
+    }
+
+    strip.obey(:arrange(Setup { ..setup, coin: place }.with_strip(first.strip)))
   }
 }
 
