@@ -12,7 +12,13 @@ const softest_clink = 0.12
 // The gap between the coin and the strip, which keeps it from falling through.
 pub type Hop = F64 where 0.0 <= it <= 200.0
 
-pub type Coin { pub readonly hop: Hop = 0.0, speed: F64 = 0.0 }
+pub type Coin {
+  pub readonly hop: Hop = 0.0,
+  speed: F64 = 0.0,
+  // It doesn't weaken during a hop. A coin that was thrown by a lively strip would otherwise sail
+  // away if it was then moved to a calmer place, or if the strip was slowed down.
+  gravity: F64 = earth_gravity,
+}
 
 // How the strip moves just under the coin. Speeds are upward.
 pub data Shaking { speed: F64, top_speed: F64, hertz: F64 }
@@ -22,12 +28,13 @@ pub fn Coin.new() -> Coin { Coin {} }
 // Moves on by a tick. If the coin clinks on the strip, this returns how hard.
 pub fn Coin.step(edit self, shaking: Shaking) -> Fraction? {
   was_in_air = @hop > 0.0
-  @speed -= gravity(shaking) * tick
+  @gravity = max(@gravity, gravity(shaking))
+  @speed -= @gravity * tick
   @hop = within(@hop + (@speed - shaking.speed) * tick, 0.0, 200.0)
   if @hop > 0.0 { return none }
 
   impact = shaking.speed - @speed
-  @speed = shaking.speed
+  (@speed, @gravity) = (shaking.speed, gravity(shaking))
   if not was_in_air or impact <= softest_clink * shaking.top_speed + 5.0 { return none }
 
   // Without a limit, a run of lucky bounces would throw the coin out of the picture.
