@@ -184,6 +184,16 @@ test "a coin that lies still behind the finger adds nothing to the sound" {
   expect loaded.slaps.size > 10 and loaded.samples == bare.samples
 }
 
+test "a coin that comes down behind the finger is heard to clink" {
+  var session = Session(Setup { overhang: 60.0, coin: 12.0 })
+  session.obey([:pull(full_pull), :release])
+  while session.strip.coin.hop < 5.0 { session.run(8) }
+  session.obey([:arrange(Setup { overhang: 60.0, coin: 100.0 })])
+  session.run_to_rest()
+  expect blows_heard(session.samples) == session.slaps.size + session.clinks.size
+  expect session.clinks.size > 0
+}
+
 fn sound_alike(one: Setup, other: Setup, bend: Bend) -> Bool {
   pause = (u8(255), Move.order(:release))
   play(one, bend, [pause]).samples == play(other, bend, [pause]).samples
