@@ -86,12 +86,12 @@ fn Session.run_to_rest(edit self) {
   @run(480)
 }
 
-// Each counted slap clicks at its own moment, and nothing clicks at any other but a counted clink.
+// Each counted slap or clink clicks at its own moment, and nothing clicks at any other.
 fn Session.expect_match(self) {
   expect @instrument.motion == @strip
 
   var heard = clicking(@samples)
-  silent = @slaps.filter(at => not heard[at..=at + click_size].has(true))
+  silent = (@slaps + @clinks).filter(at => not heard[at..=at + click_size].has(true))
   expect silent == []
 
   for at in @slaps + @clinks { heard[at..=at + click_size].fill(false) }
@@ -155,7 +155,7 @@ fn play(setup: Setup, bend: Bend, moves: [(u8, Move)]) -> Session {
   session
 }
 
-test "whatever the player does, and whenever, no slap is silent and no blow goes uncounted" (
+test "whatever the player does, and whenever, no blow is silent and none goes uncounted" (
   setup: Setup,
   bend: Bend,
   moves: [(u8, Move); 6],

@@ -85,6 +85,10 @@ pub fn Voice.clink(edit self, hardness: F64) {
   // A clink can't pass for a slap, since it rings only the coin.
   claim identical(self, Voice { ..old self, coin: @coin })
 
+  // Wherever the coin lands, each of its tones is struck with at least a hundredth of full force.
+  claim every i in 0..coin_tones.size { Resonator.strike(tone: coin_tones[i]) called }
+  claim before Resonator.strike(_, _, force, _) { force >= 0.01 }
+
   for i, tone in coin_tones { @coin[i].strike(tone, hardness.pow(0.6), 0.0) }
 }
 
