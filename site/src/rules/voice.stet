@@ -89,7 +89,8 @@ pub fn Voice.clink(edit self, hardness: F64) {
   claim every i in 0..coin_tones.size { Resonator.strike(tone: coin_tones[i]) called }
   claim before Resonator.strike(_, _, force, _) { force >= 0.01 }
 
-  for i, tone in coin_tones { @coin[i].strike(tone, hardness.pow(0.6), 0.0) }
+  force = within(hardness.pow(0.6), 0.01, 1.0)
+  for i, tone in coin_tones { @coin[i].strike(tone, force, 0.0) }
 }
 
 fn overtone(setup: Setup, index: Int) -> Tone {
