@@ -1,6 +1,7 @@
 // These read the drawings back, where y runs down the screen.
 import test_tabs { BrowserTab, css, wait }
 import ../page_helpers { enters_wood, open_desk, points_of, set_slider }
+import ../rules/shape { Point }
 
 with test_tabs
 
@@ -45,6 +46,17 @@ test "the lit part begins at the edge going down, and at the finger coming up" {
   expect points_of(tab, ".free")[0].x == 0.0
   set_slider(tab, "Moment of the twang", "600")
   expect -24.0 <= points_of(tab, ".free")[0].x < -20.0
+}
+
+test "that holds when the finger is close to the edge of the desk" {
+  tab = open_desk()
+  set_slider(tab, "Over the edge", "30")
+  set_slider(tab, "Finger from the edge", "5")
+  tab.click("Twang")
+  wait(200ms)
+  set_slider(tab, "Moment of the twang", "35")
+  expect points_of(tab, ".free.up")[0] == Point { x: -5.0, y: 0.0 }
+  expect points_of(tab, ".extreme.up")[0] == Point { x: -5.0, y: 0.0 }
 }
 
 test "the timeline shows the swing dying as the pitch swoops up, and marks the moment" {
