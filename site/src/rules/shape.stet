@@ -73,6 +73,10 @@ pub fn underside(setup: Setup, bend: Bend) -> List<Point> {
   claim result[0].x == setup.overhang - setup.strip.length
   claim result[result.size - 1].x == setup.overhang
 
+  // It has a point at each of the two places that it bends from, so either length can be drawn.
+  claim any point in result { point.x == -setup.hold }
+  claim any point in result { point.x == 0.0 }
+
   tail = setup.overhang - setup.strip.length
   var on_desk: List<Point> = [point_under(setup, bend, tail)]
   for i in reverse 1..desk_segments {

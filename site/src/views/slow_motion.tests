@@ -40,12 +40,15 @@ test "the strip is never drawn inside the wood, though it dips below the desk an
 
 test "the lit part begins at the edge going down, and at the finger coming up" {
   tab = open_desk()
+  hold = each(4.1, 24.0, 31.7, 60.0)
+  set_slider(tab, "Over the edge", each("120", "120.3"))
+  set_slider(tab, "Finger from the edge", "{hold}")
   tab.click("Twang")
   wait(200ms)
   set_slider(tab, "Moment of the twang", "100")
   expect points_of(tab, ".free")[0].x == 0.0
   set_slider(tab, "Moment of the twang", "600")
-  expect -24.0 <= points_of(tab, ".free")[0].x < -20.0
+  expect points_of(tab, ".free")[0].x == -hold
 }
 
 test "that holds when the finger is close to the edge of the desk" {
