@@ -7,7 +7,8 @@ import ./strips { Strip, bowl_depth }
 // The tip can be pulled down by this share of the overhang.
 const deepest_dip = 0.24
 
-const desk_segments = 48
+const tail_segments = 48
+const lifting_segments = 16
 const air_segments = 72
 
 pub type Fraction = F64 where 0.0 <= it <= 1.0
@@ -28,14 +29,17 @@ pub fn travel(setup: Setup, half: Half) -> F64 {
   deepest_dip * setup.overhang * ratio * ratio.sqrt()
 }
 
+// The finger or the desk's edge pins everything behind it.
+pub fn clamped_at(setup: Setup, half: Half) -> F64 {
+  if half == :up { -setup.hold } else { 0.0 }
+}
+
 // The height of the strip's line at x.
 pub fn height(setup: Setup, bend: Bend, x: F64) -> F64 {
   require -300.0 <= x <= 300.0
   claim if x <= 0.0 { result >= 0.0 }
 
-  // The finger or the desk's edge pins everything behind it.
-  clamped_at = if bend.half == :up { -setup.hold } else { 0.0 }
-  if x <= clamped_at { return 0.0 }
+  if x <= clamped_at(setup, bend.half) { return 0.0 }
 
   share = share_of_bend(setup.overhang - x, free_length(setup, bend.half))
   distance = travel(setup, bend.half) * bend.amount * share
@@ -78,11 +82,19 @@ pub fn underside(setup: Setup, bend: Bend) -> List<Point> {
   claim any point in result { point.x == 0.0 }
 
   tail = setup.overhang - setup.strip.length
-  var on_desk: List<Point> = [point_under(setup, bend, tail)]
-  for i in reverse 1..desk_segments {
-    invariant every point in on_desk { point.y >= 0.0 }
+  var pinned: List<Point> = [point_under(setup, bend, tail)]
+  for i in reverse 1..tail_segments {
+    invariant every point in pinned { point.y >= 0.0 }
 
-    on_desk.push(point_under(setup, bend, tail * F64(i) / F64(desk_segments)))
+    behind_finger = (tail + setup.hold) * F64(i) / F64(tail_segments)
+    pinned.push(point_under(setup, bend, behind_finger - setup.hold))
+  }
+
+  var lifting: List<Point> = [point_under(setup, bend, -setup.hold)]
+  for i in reverse 1..lifting_segments {
+    invariant every point in lifting { point.y >= 0.0 }
+
+    lifting.push(point_under(setup, bend, -setup.hold * F64(i) / F64(lifting_segments)))
   }
 
   var in_air = List<Point>()
@@ -92,5 +104,6 @@ pub fn underside(setup: Setup, bend: Bend) -> List<Point> {
     in_air.push(point_under(setup, bend, setup.overhang * F64(i) / F64(air_segments)))
   }
 
-  on_desk + [point_under(setup, bend, 0.0)] + in_air + [point_under(setup, bend, setup.overhang)]
+  (edge, tip) = (point_under(setup, bend, 0.0), point_under(setup, bend, setup.overhang))
+  pinned + lifting + [edge] + in_air + [tip]
 }

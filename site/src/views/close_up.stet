@@ -4,7 +4,7 @@ import ./load_art { CoinArt, PuttyArt, coin_lift, standing_on }
 import ../rules/motion { Motion }
 import ../rules/pitch { Half, free_length, frequency }
 import ../rules/setup { Setup }
-import ../rules/shape { Bend, Point, belly, underside }
+import ../rules/shape { Bend, Point, belly, clamped_at, underside }
 
 const tip_x = 378.0
 const desk_y = 138.0
@@ -50,7 +50,7 @@ pub view CloseUp(strip: Motion) {
       if @is_moving {
         <polygon
           class="free {strip.half.name}"
-          points={side(@setup, strip.bend(), @setup.overhang - free_length(@setup, strip.half))}
+          points={side(@setup, strip.bend(), clamped_at(@setup, strip.half))}
         />
       }
       <Loads strip={strip}/>

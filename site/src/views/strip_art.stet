@@ -94,7 +94,10 @@ pub view Blur(setup: Setup, swing: F64) {
     for i in 0..10 key i {
       wave = (pi * F64(i) / 9.0).cos()
       bend = Bend { half: if wave > 0.0 { :up } else { :down }, amount: swing * wave.abs() }
-      <polygon class="top" points={top_face(ribs(setup, bend).filter(rib => rib.x > -setup.hold))}/>
+      <polygon
+        class="top"
+        points={top_face(ribs(setup, bend).filter(rib => rib.x >= -setup.hold))}
+      />
     }
   </g>
 }
