@@ -1,4 +1,4 @@
-import test_tabs { css, role, wait }
+import test_tabs { BrowserTab, css, role, wait }
 import ./page_helpers { is_buzzing, open_desk, pitch_shown, set_slider, settle, slaps_shown }
 
 with test_tabs
@@ -64,6 +64,19 @@ test "it fits a phone, where the hint is clear of the button and the desk stays 
   expect not tab.bounding_box(css(".hint")).overlaps(tab.bounding_box(role(:button, "Twang")))
   tab.click("Coin")
   expect tab.bounding_box(css(".scene")).y == 0.0
+}
+
+fn is_in_plain_view(tab: BrowserTab, control: Str, window_height: Int) -> Bool {
+  box = tab.bounding_box(control)
+  middle = box.y + box.height / 2.0
+  0.0 < middle < F64(window_height) and not box.overlaps(tab.bounding_box(css(".board")))
+}
+
+test "the desk doesn't cover the controls on a screen that's zoomed to 400%" {
+  tab = open_desk()
+  tab.resize(480, 240)
+  tab.focus("Over the edge")
+  expect is_in_plain_view(tab, "Over the edge", 240)
 }
 
 test "random clicks and keys don't break it" {
