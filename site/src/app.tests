@@ -79,6 +79,18 @@ test "the desk doesn't cover the controls on a screen that's zoomed to 400%" {
   expect is_in_plain_view(tab, "Over the edge", 240)
 }
 
+test "in a window of any shape, the control that has the focus can be seen" {
+  set_time_limit(2m)
+  (width, height) = each((320, 200), (520, 330), (320, 330), (520, 530), (900, 330))
+  tab = open_desk()
+  tab.resize(width, height)
+  controls = ["The swoop", "Next slap", "Spoon", "Over the edge", "Putty", "Coin from the tip"]
+  for control in controls + controls.reversed() {
+    tab.focus(control)
+    expect is_in_plain_view(tab, control, height)
+  }
+}
+
 test "random clicks and keys don't break it" {
   set_time_limit(3m)
   tab = open_desk()
