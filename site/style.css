@@ -84,10 +84,14 @@ hgroup p { color: var(--muted-foreground) }
 }
 
 @media (max-width: 520px) {
-  /* The desk stays in view, so that it can be twanged while the controls below it are changed. */
-  .board { position: sticky; top: 0; z-index: 1; margin-inline: -10px; border-radius: 0 }
-  html { scroll-padding-top: 60vw }
+  .board { margin-inline: -10px; border-radius: 0 }
   .twang { right: auto; left: 10px; bottom: 9px; min-height: 0; padding-block: 0.45em }
   .tricks { display: grid; grid-template-columns: 1fr 1fr }
   .tricks h2 { grid-column: 1 / -1 }
+}
+
+/* Where there's room below it, the desk stays in view, to be twanged while the controls are changed. */
+@media (max-width: 520px) and (orientation: portrait) {
+  .board { position: sticky; top: 0; z-index: 1 }
+  html { scroll-padding-top: 60vw }
 }
