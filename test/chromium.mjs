@@ -110,11 +110,16 @@ async function openPage(send, url, prepare) {
     slider.value = ${value}
     slider.dispatchEvent(new Event("input", { bubbles: true }))
   }`)
+  // This hides every other tab.
+  const show = async () => {
+    await command("Page.bringToFront")
+    await until(`!document.hidden`)
+  }
   await command("Page.enable")
   await command("Page.addScriptToEvaluateOnNewDocument", { source: `(${prepare})()` })
   await command("Page.navigate", { url })
   await until(`window.isReady && document.querySelector("button")`)
-  return { read, until, click, slide }
+  return { read, until, click, slide, show }
 }
 
 // Presses a button that twangs, does `meanwhile`, and waits for the sound to die away.
