@@ -3,7 +3,7 @@
 // passes from the audio thread to the page and back again.
 import assert from "node:assert/strict"
 import { setTimeout as sleep } from "node:timers/promises"
-import { findBlows, inChromium, record } from "./chromium.mjs"
+import { figure, findBlows, inChromium, record } from "./chromium.mjs"
 
 const isSounding = `heard.slice(-4800).some(sample => Math.abs(sample) > 0.02)`
 
@@ -27,7 +27,64 @@ async function checkSwitchedWhileHidden(page, other) {
   assert.equal(findBlows(samples).length, counted, "each slap is heard once")
 }
 
+// Each way that the sound can stop, and how it comes back. `tab` is the one that's in view.
+const breaks = {
+  "the switch": {
+    begin: (page, tab) => switchSound(tab, page, "on", "off"),
+    end: page => switchSound(page, page, "off", "on"),
+  },
+  "a phone call": {
+    begin: page => page.read(`speakers.suspend()`),
+    end: page => page.click("Next slap"),
+  },
+  // The browser says that it's playing, but its device takes no samples.
+  "a stall": {
+    begin: page => page.read(`
+      Object.defineProperty(speakers, "state", { value: "running", configurable: true })
+      speakers.suspend()`),
+    end: page => page.read(`speakers.resume().then(() => delete speakers.state)`),
+  },
+}
+
+// The slaps that have been heard and counted so far.
+async function tally(page) {
+  const heard = findBlows(await page.read("heard")).length
+  return { heard, counted: await figure(page, ".slaps .figure") }
+}
+
+// The count never trails what's been heard, and what's heard after a break is counted after it.
+async function checkBreak(page, tab, name) {
+  const what = `After ${name}, ${tab === page ? "in view" : "while hidden"}`
+  await page.click("Hacksaw blade")
+  await page.read("heard.length = 0")
+  await page.click("Twang")
+  await page.until(isSounding)
+  await tab.show()
+  await sleep(tab === page ? 200 : 1500)
+  await breaks[name].begin(page, tab)
+  await sleep(100)
+  await page.show()
+  await sleep(700)
+  const before = await tally(page)
+  assert(before.heard <= before.counted, `${what}: ${before.heard} heard, ${before.counted} counted`)
+
+  await breaks[name].end(page)
+  await sleep(500)
+
+  // Swapping the strip stops it, and keeps the count.
+  await page.click("Plastic ruler")
+  await page.until(`!document.querySelector(".blur")`)
+  await sleep(600)
+  const after = await tally(page)
+  const [heard, counted] = [after.heard - before.heard, after.counted - before.counted]
+  assert(heard <= counted, `${what}: ${heard} more heard, ${counted} more counted`)
+  console.log(`${what}: ${after.heard} slaps were heard, and ${after.counted} were counted.`)
+}
+
 await inChromium(async open => {
   const [other, page] = [await open(), await open()]
   await checkSwitchedWhileHidden(page, other)
+  for (const name of Object.keys(breaks)) {
+    for (const tab of [page, other]) await checkBreak(page, tab, name)
+  }
 })
