@@ -3,7 +3,7 @@
 // passes from the audio thread to the page and back again.
 import assert from "node:assert/strict"
 import { setTimeout as sleep } from "node:timers/promises"
-import { figure, findBlows, inChromium, record } from "./chromium.mjs"
+import { expectMatch, figure, findBlows, inChromium, record } from "./chromium.mjs"
 
 const isSounding = `heard.slice(-4800).some(sample => Math.abs(sample) > 0.02)`
 
@@ -81,10 +81,35 @@ async function checkBreak(page, tab, name) {
   console.log(`${what}: ${after.heard} slaps were heard, and ${after.counted} were counted.`)
 }
 
+// Chromium's audio thread answers messages even while it's suspended, and another browser's may not.
+async function checkFrozen(page) {
+  await page.click("Twang")
+  await page.until(isSounding)
+  await page.read(`{
+    const [post, held] = [MessagePort.prototype.postMessage, []]
+    window.thaw = () => {
+      MessagePort.prototype.postMessage = post
+      for (const send of held) send()
+    }
+    MessagePort.prototype.postMessage = function (...message) {
+      if (speakers.state === "running") post.apply(this, message)
+      else held.push(() => post.apply(this, message))
+    }
+    speakers.suspend()
+  }`)
+  await page.until(`!document.querySelector(".blur")`)
+  const counted = await figure(page, ".slaps .figure")
+  await page.read("thaw()")
+  await sleep(300)
+  assert.equal(await figure(page, ".slaps .figure"), counted, "a late answer doesn't rewind the strip")
+  await expectMatch(page, "Twang", "The twang after a freeze")
+}
+
 await inChromium(async open => {
   const [other, page] = [await open(), await open()]
   await checkSwitchedWhileHidden(page, other)
   for (const name of Object.keys(breaks)) {
     for (const tab of [page, other]) await checkBreak(page, tab, name)
   }
+  await checkFrozen(page)
 })

@@ -69,12 +69,12 @@ async function checkHighPitches(page) {
   await expectMatch(page, "The swoop", "A swoop with putty")
 }
 
-// A phone does this for a call. The twang then ends in silence, while the audio thread still has the
-// strip in mid-swing.
+// A phone does this for a call. The twang then ends in silence, and the audio thread mustn't play the
+// rest of it later.
 async function checkInterrupted(page) {
   await record(page, "Twang", () => page.read("speakers.suspend()"))
 
-  // A slow message gives the audio thread time to play that strip, if it's allowed to.
+  // A slow message gives the audio thread time to play that twang, if it still has it.
   await page.read(`{
     const post = MessagePort.prototype.postMessage
     MessagePort.prototype.postMessage = function (...message) {

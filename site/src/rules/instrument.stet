@@ -14,6 +14,23 @@ pub fn Instrument.obey(edit self, orders: [Order]) {
   for order in orders { @motion.obey(order) }
 }
 
+// Stops playing the strip, and returns it as it was. Whatever is ringing dies away.
+pub fn Instrument.hand_back(edit self) -> Motion {
+  claim identical(result, old @motion) and @motion.state == :still
+
+  latest = copy @motion
+  @motion.obey(:hush)
+  latest
+}
+
+// Plays on from where a strip has got to in silence.
+pub fn Instrument.take_up(edit self, motion: Motion) {
+  claim identical(@motion, motion)
+
+  @motion = motion
+  @voice.restart_hum()
+}
+
 pub fn Instrument.fill(edit self, edit block: [F32]) {
   // As many slaps are sounded as contacts are counted, and the same goes for the coin's clinks.
   claim Voice.slap.calls.size == @motion.contacts - old @motion.contacts

@@ -241,3 +241,18 @@ test "catching the fastest strip, or twanging it again, is silent at any point o
   session.run_to_rest()
   session.expect_match()
 }
+
+test "handing the strip to the page and back is silent, however short the break" {
+  var session = Session(Setup {})
+  session.obey([:pull(full_pull), :release])
+  session.run(2000 + 150 * each(0..8))
+  var silent = session.instrument.hand_back()
+  expect silent == session.strip
+  session.strip.obey(:hush)
+  session.run(each(0, 128, 4800))
+  for _ in 0..700 { _ = silent.step() }
+  session.instrument.take_up(silent)
+  session.strip = silent
+  session.run_to_rest()
+  session.expect_match()
+}

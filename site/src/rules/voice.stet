@@ -123,12 +123,11 @@ pub fn Voice.next_sample(edit self, motion: Motion) -> F64 {
   soften(mix - @drift)
 }
 
+pub fn Voice.restart_hum(edit self) { @old_hum += @hum_wave * replace(edit @hum_volume, 0.0) }
+
 // The strip presses on the desk as it dips, and tugs at it more weakly as it lifts.
 fn Voice.next_hum(edit self, motion: Motion) -> F64 {
-  if replace(edit @twangs, motion.twangs) != motion.twangs {
-    @old_hum += @hum_wave * replace(edit @hum_volume, 0.0)
-  }
-
+  if replace(edit @twangs, motion.twangs) != motion.twangs { @restart_hum() }
   is_swinging = motion.state == :swinging
   if is_swinging {
     @hum_wave = (pi * motion.progress).sin() * (if motion.half == :down { -1.0 } else { 0.45 })

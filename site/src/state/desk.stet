@@ -74,13 +74,13 @@ pub fn flick() { @orders.extend([:pull(firm_pull), :release]) }
 // The strip moves on the audio thread whenever there's sound, and the page only watches. So the
 // count that's shown comes from the very ticks that were heard.
 task keep_time {
-  restart on speaker.is_wanted
+  await race(() => await until speaker.is_wanted, () => await play_silently())
+  await play_aloud()
+  speaker.give_up()
+  await play_silently()
+}
 
-  if speaker.is_wanted {
-    await play_aloud()
-    speaker.give_up()
-  }
-
+fn play_silently() {
   loop { move_silently(await next_busy_frame()) }
 }
 
@@ -90,25 +90,20 @@ fn play_aloud() {
   var (node, instrument) =
     await sound.keep(context, () => Instrument(Motion(Setup {})), Instrument.fill) else return
 
+  node.connect(context.destination)
   var is_aloud = false, stalled_for = 0.0
   loop {
-    seconds = await next_busy_frame()
+    seconds = if is_aloud { await next_frame_or_mute() } else { await next_busy_frame() }
     if @strip.state != :swinging { stalled_for = 0.0 }
-    was_aloud = replace(edit is_aloud, context.state == :running and stalled_for < longest_stall)
+    can_be_heard = speaker.is_wanted and context.state == :running and stalled_for < longest_stall
+    was_aloud = replace(edit is_aloud, can_be_heard)
     if is_aloud {
-      if not was_aloud {
-        // The audio thread may still have a twang that was cut off, which nobody is counting now.
-        await instrument.run((edit it) => { it = Instrument(Motion(Setup {})) })
-        node.connect(context.destination)
-      }
-
       ticks_before = @strip.ticks
       await move_aloud(edit instrument, starts_afresh: not was_aloud)
       stalled_for = if @strip.ticks == ticks_before { stalled_for + min(seconds, 0.1) } else { 0.0 }
+    } else if was_aloud {
+      await take_back(edit instrument)
     } else {
-      // If the audio thread came back to life, it would play slaps that are no longer counted.
-      if was_aloud { node.disconnect() }
-
       // A twang waits for a speaker that's waking up, so that its first slaps aren't lost.
       move_silently(if speaker.wake.running { 0.0 } else { seconds })
     }
@@ -118,12 +113,41 @@ fn play_aloud() {
 fn move_aloud(edit instrument: Kept<Instrument>, starts_afresh: Bool) {
   (latest, sent) = (@strip, @orders)
   moved = await instrument.run((edit it) => {
-    if starts_afresh { it = Instrument(latest) }
+    if starts_afresh { it.take_up(latest) }
     it.obey(sent)
     it.motion
   })
 
   report(moved, sent.size)
+}
+
+// The audio thread has played on since the page last looked, for seconds if the tab is hidden. So
+// the page asks where it has got to, and goes on from there.
+fn take_back(edit instrument: Kept<Instrument>) {
+  last_seen = copy @strip
+  go_on_if_unanswered()
+  moved = await instrument.run((edit it) => it.hand_back())
+  go_on_if_unanswered.stop()
+  if @strip == last_seen { report(moved, 0) }
+}
+
+// A browser might freeze the audio thread for as long as its sound is interrupted.
+action go_on_if_unanswered() {
+  restart if running
+
+  await sleep(1s)
+  await play_silently()
+}
+
+// Another tab can switch the sound off while this one is hidden, and gets no frames.
+fn next_frame_or_mute() -> F64 {
+  await race(
+    () => await next_busy_frame(),
+    () => {
+      await until not speaker.is_wanted
+      0.0
+    },
+  )
 }
 
 // Waits until there's something to do, and returns the seconds since the frame before.
@@ -143,8 +167,7 @@ fn move_silently(seconds: F64) {
   report(moved, @orders.size)
 }
 
-// Orders stay in the queue until they're known to have been obeyed, so none is lost if the sound is
-// switched off while they're on their way.
+// More orders may have joined the queue while the first ones were with the audio thread.
 fn report(moved: Motion, obeyed: Size) {
   @orders.remove_range(0, obeyed)
   is_new_twang = moved.twangs != @strip.twangs and moved.state == :swinging
