@@ -81,6 +81,21 @@ async function checkBreak(page, tab, name) {
   console.log(`${what}: ${after.heard} slaps were heard, and ${after.counted} were counted.`)
 }
 
+// Wireless headphones can take this long to wake up.
+async function checkTuneAfterStall(page) {
+  await page.click("A bit of Grieg")
+  await page.until(isSounding)
+  await breaks["a stall"].begin(page)
+  await sleep(700)
+  await breaks["a stall"].end(page)
+  await sleep(1000)
+  await page.read("heard.length = 0")
+  await sleep(1000)
+  assert(findBlows(await page.read("heard")).length > 50, "the tune is heard again")
+  await page.click("A bit of Grieg")
+  await sleep(600)
+}
+
 // Chromium's audio thread answers messages even while it's suspended, and another browser's may not.
 async function checkFrozen(page) {
   await page.click("Twang")
@@ -111,5 +126,6 @@ await inChromium(async open => {
   for (const name of Object.keys(breaks)) {
     for (const tab of [page, other]) await checkBreak(page, tab, name)
   }
+  await checkTuneAfterStall(page)
   await checkFrozen(page)
 })
