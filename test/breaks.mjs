@@ -52,7 +52,8 @@ async function tally(page) {
   return { heard, counted: await figure(page, ".slaps .figure") }
 }
 
-// The count never trails what's been heard, and what's heard after a break is counted after it.
+// The count never trails what's been heard. When the break is over the same twang is heard again,
+// and what's heard after the break is counted after it.
 async function checkBreak(page, tab, name) {
   const what = `After ${name}, ${tab === page ? "in view" : "while hidden"}`
   await page.click("Hacksaw blade")
@@ -69,7 +70,7 @@ async function checkBreak(page, tab, name) {
   assert(before.heard <= before.counted, `${what}: ${before.heard} heard, ${before.counted} counted`)
 
   await breaks[name].end(page)
-  await sleep(500)
+  await page.until(`heard.length > ${await page.read("heard.length")} + speakers.sampleRate / 2`)
 
   // Swapping the strip stops it, and keeps the count.
   await page.click("Plastic ruler")
@@ -77,7 +78,7 @@ async function checkBreak(page, tab, name) {
   await sleep(600)
   const after = await tally(page)
   const [heard, counted] = [after.heard - before.heard, after.counted - before.counted]
-  assert(heard <= counted, `${what}: ${heard} more heard, ${counted} more counted`)
+  assert(0 < heard && heard <= counted, `${what}: ${heard} more heard, ${counted} more counted`)
   console.log(`${what}: ${after.heard} slaps were heard, and ${after.counted} were counted.`)
 }
 
