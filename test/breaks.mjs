@@ -69,6 +69,8 @@ async function checkBreak(page, tab, name) {
   const before = await tally(page)
   assert(before.heard <= before.counted, `${what}: ${before.heard} heard, ${before.counted} counted`)
 
+  // Meanwhile, the twang goes on in silence.
+  await page.until(`document.querySelector(".slaps .figure").textContent > ${before.heard}`)
   await breaks[name].end(page)
   await page.until(`heard.length > ${await page.read("heard.length")} + speakers.sampleRate / 2`)
 

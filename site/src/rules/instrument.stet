@@ -2,7 +2,12 @@
 import ./motion { Motion, Order }
 import ./voice { Voice }
 
-pub type Instrument { pub readonly motion: Motion, voice: Voice = Voice() }
+pub type Instrument {
+  pub readonly motion: Motion,
+  // Whether it has been asked for samples since it last handed the strip back.
+  pub readonly is_awake: Bool = false,
+  voice: Voice = Voice(),
+}
 
 pub fn Instrument.new(motion: Motion) -> Instrument { Instrument { motion } }
 
@@ -20,6 +25,7 @@ pub fn Instrument.hand_back(edit self) -> Motion {
 
   latest = copy @motion
   @motion.obey(:hush)
+  @is_awake = false
   latest
 }
 
@@ -47,6 +53,7 @@ pub fn Instrument.fill(edit self, edit block: [F32]) {
 
   claim Motion.step.calls.size == block.size and Voice.next_sample.calls.size == block.size
 
+  @is_awake = true
   for edit sample in block {
     impacts = @motion.step()
     if impacts.contact is some(contact) { @voice.slap(@motion.setup, contact) }

@@ -12,7 +12,7 @@ import ../rules/shape { Bend }
 const firm_pull = Bend { half: :down, amount: 0.9 }
 
 // A browser may say that it's playing while its device takes no samples. After this many seconds of
-// that, the twang goes on in silence.
+// that, the twang goes on in silence until it takes some again.
 const longest_stall = 0.4
 
 // What the player has asked for. A swinging strip takes a moment to glide there.
@@ -95,8 +95,12 @@ fn play_aloud() {
   loop {
     seconds = if is_aloud { await next_frame_or_mute() } else { await next_busy_frame() }
     if @strip.state != :swinging { stalled_for = 0.0 }
-    can_be_heard = speaker.is_wanted and context.state == :running and stalled_for < longest_stall
-    was_aloud = replace(edit is_aloud, can_be_heard)
+    is_on = speaker.is_wanted and context.state == :running
+    if is_on and not is_aloud and stalled_for >= longest_stall {
+      if await instrument.run((edit it) => it.is_awake) { stalled_for = 0.0 }
+    }
+
+    was_aloud = replace(edit is_aloud, is_on and stalled_for < longest_stall)
     if is_aloud {
       ticks_before = @strip.ticks
       await move_aloud(edit instrument, starts_afresh: not was_aloud)
