@@ -33,6 +33,14 @@ test "the film shows exactly what happened, whatever the player did meanwhile" (
   for moment in 0..history.size by 175 { expect film.at(moment) == history[moment] }
 }
 
+test "a twang that played out in a hidden tab is filmed as closely as any other" {
+  var strip = twanged(Setup {})
+  var film = Film(strip)
+  while strip.state == :swinging { _ = strip.step() }
+  film.add(strip)
+  expect film.frames.size >= film.ticks / 2400 > 50
+}
+
 test "a film that ends with a swap of strips doesn't show the new one" {
   (film, _) = shoot(Setup {}, [:arrange(Setup { strip: :spoon }), :release])
   expect film.ticks == 700 and film.at(5000).setup.strip == :plastic_ruler
