@@ -41,6 +41,29 @@ test "a twang that played out in a hidden tab is filmed as closely as any other"
   expect film.frames.size >= film.ticks / 2400 > 50
 }
 
+test "however seldom the page looks, each moment is true and is within 50 ms of a frame" (
+  setup: Setup,
+  looks: [(u8, Setup); 3],
+) {
+  var strip = twanged(setup)
+  var film = Film(strip)
+  var history = List<Motion>()
+  for (pause, change) in looks {
+    for i in 0..40 * Int(pause) {
+      if i % 800 == 1 and strip.state == :swinging { history.push(strip) }
+      _ = strip.step()
+    }
+
+    strip.obey(:arrange(change.with_strip(setup.strip)))
+    film.add(strip)
+  }
+
+  for seen in history {
+    expect film.at(seen.ticks) == seen
+    expect film.frames.any(frame => 0 <= seen.ticks - frame.ticks <= 2400)
+  }
+}
+
 test "a film that ends with a swap of strips doesn't show the new one" {
   (film, _) = shoot(Setup {}, [:arrange(Setup { strip: :spoon }), :release])
   expect film.ticks == 700 and film.at(5000).setup.strip == :plastic_ruler
