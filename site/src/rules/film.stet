@@ -1,10 +1,13 @@
-// The record of one twang. It keeps the strip's state only from each time that the page looked,
-// which is also the only time that orders are given. Any tick in between can be worked out again
-// exactly, so the slow motion shows what was heard and not an imitation of it.
+// The record of one twang. It keeps the strip's state from each time that the page looked, which is
+// also the only time that orders are given. Any tick in between can be worked out again exactly,
+// so the slow motion shows what was heard and not an imitation of it.
 import ./motion { Motion, tick }
 import ./pitch { frequency, pitch }
 import ./setup { Setup }
 import ./shape { Bend }
+
+// The most ticks between two frames, which limits the work of showing any moment.
+const longest_gap = 2400
 
 pub type Film {
   pub readonly frames: List<Motion>,
@@ -18,6 +21,14 @@ pub fn Film.new(first: Motion) -> Film { Film { frames: [first], ticks: first.ti
 // Adds a later look at the same twang. Once that's over, the film takes no notice of the desk.
 pub fn Film.add(edit self, frame: Motion) {
   if frame.twangs != @frames[0].twangs { return }
+
+  // A hidden tab doesn't look at all, so the frames that it missed are worked out now.
+  var missed = copy @frames[@frames.size - 1]
+  for _ in 0..(frame.ticks - missed.ticks - 1) / longest_gap {
+    for _ in 0..longest_gap { _ = missed.step() }
+    @frames.push(missed)
+  }
+
   @ticks = frame.ticks
   if frame.state == :swinging { @frames.push(frame) }
 }
