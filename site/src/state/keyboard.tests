@@ -44,3 +44,17 @@ test "a slider with the focus keeps the arrows, but T still twangs" {
   settle()
   expect amount_of(tab, "Over the edge") == 120.0 and is_buzzing(tab)
 }
+
+test "the keyboard can twang softly, and catch the strip" {
+  tab = open_desk()
+  tab.press("t")
+  wait(1s)
+  tab.press("0")
+  settle()
+  expect not is_buzzing(tab) and 37 <= slaps_shown(tab) <= 39
+
+  // A firm twang would buzz for nearly four seconds.
+  tab.press("1")
+  wait(2500ms)
+  expect not is_buzzing(tab) and slaps_shown(tab) > 50
+}
