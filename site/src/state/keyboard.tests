@@ -1,5 +1,7 @@
 import test_tabs { BrowserTab, wait }
-import ../page_helpers { amount_of, is_buzzing, open_desk, settle, slaps_shown }
+import ../page_helpers {
+  amount_of, drag_to, is_buzzing, open_desk, points_of, press_at, set_slider, settle, slaps_shown,
+}
 
 with test_tabs
 
@@ -57,4 +59,26 @@ test "the keyboard can twang softly, and catch the strip" {
   tab.press("1")
   wait(2500ms)
   expect not is_buzzing(tab) and slaps_shown(tab) > 50
+}
+
+// How far down the tip was when it was let go, by the slow motion.
+fn pull_filmed(tab: BrowserTab) -> F64 {
+  settle()
+  set_slider(tab, "Moment of the twang", "0")
+  points_of(tab, ".whole").first_where(point => point.x == 120.0)?.y else panic("there's no tip")
+}
+
+test "the digits pull the tip as far as a pointer can, either way, in nine even steps" {
+  set_time_limit(2m)
+  (shift, farthest) = each(("", 28.8), ("shift+", -37.859))
+  tab = open_desk()
+  tab.set_frame_rate(30)
+  press_at(tab, 110.0, 0.0)
+  drag_to(tab, 110.0, farthest * 1.2)
+  tab.pointer_up()
+  expect pull_filmed(tab).is_near(farthest, 0.01)
+  for digit in 1..=9 {
+    tab.press("{shift}{digit}")
+    expect pull_filmed(tab).is_near(farthest * F64(digit) / 9.0, 0.01)
+  }
 }
