@@ -56,7 +56,11 @@ view Tricks() {
         {trick.label}
       </button>
     }
-    <p class="keys"><kbd>"T"</kbd>" twang "<kbd>"←"</kbd><kbd>"→"</kbd>" slide"</p>
+    <p class="keys">
+      <kbd>"T"</kbd>" twang "<kbd>"←"</kbd><kbd>"→"</kbd>" slide "
+      <kbd>"1–9"</kbd>" soft to hard "<kbd>"Shift"</kbd>" from above "
+      <kbd>"0"</kbd>" catch"
+    </p>
   </section>
 }
 

@@ -63,9 +63,9 @@ pub fn pull(bend: Bend) {
 pub fn release() { @orders.push(:release) }
 pub fn hush() { @orders.push(:hush) }
 
-pub fn twang() {
-  @player_moves += 1
-  flick()
+pub fn twang(bend: Bend = firm_pull) {
+  pull(bend)
+  release()
 }
 
 // A twang that isn't the player's own.

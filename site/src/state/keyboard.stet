@@ -1,6 +1,7 @@
-// T twangs the strip, and the left and right arrows slide it for as long as they're held.
+// T or a digit twangs the strip, and the left and right arrows slide it while they're held.
 import ./desk
 import ./frames { each_frame }
+import ../rules/shape { Bend, fraction }
 
 var is_left_down = false
 var is_right_down = false
@@ -13,10 +14,20 @@ pub fn key_down(event: KeyEvent) {
     "t" | "T" => if not event.repeat { desk.twang() }
     "ArrowLeft" => @is_left_down = true
     "ArrowRight" => @is_right_down = true
-    else => return
+    else => {
+      bend = bend_for(event) else return
+      if not event.repeat { desk.twang(bend: bend) }
+    }
   }
 
   event.prevent_default()
+}
+
+// A digit pulls the tip by that many ninths, so 0 only catches it. Shift lifts it instead, and
+// changes what the key types, so this goes by where the key is.
+fn bend_for(event: KeyEvent) -> Bend? {
+  ninths = try (event.code.strip_prefix("Digit") else event.key).to_int()
+  Bend { half: if event.shift { :up } else { :down }, amount: fraction(F64(ninths) / 9.0) }
 }
 
 pub fn key_up(event: KeyEvent) {
