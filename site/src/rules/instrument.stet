@@ -53,6 +53,9 @@ pub fn Instrument.fill(edit self, edit block: [F32]) {
 
   claim Motion.step.calls.size == block.size and Voice.next_sample.calls.size == block.size
 
+  // Nothing that goes to the speakers is beyond full volume.
+  claim every sample in block { -1.0 <= sample <= 1.0 }
+
   @is_awake = true
   for edit sample in block {
     impacts = @motion.step()

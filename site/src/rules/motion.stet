@@ -161,6 +161,10 @@ fn Motion.swing_on(edit self) -> Contact? {
     @progress == old @progress + 2.0 * frequency(@setup, @half) * tick
   }
 
+  // It turns just when this half of the cycle is over, so it never slaps while it's in the air.
+  spec due = old @progress + 2.0 * frequency(old @setup, old @half) * tick
+  claim (@half != old @half) == (due >= 1.0)
+
   pace = @pace()
   progress = @progress + pace
   if progress < 1.0 {
