@@ -82,3 +82,11 @@ test "the digits pull the tip as far as a pointer can, either way, in nine even 
     expect pull_filmed(tab).is_near(farthest * F64(digit) / 9.0, 0.01)
   }
 }
+
+test "pushing a strip that can't slide any farther in isn't the swoop" {
+  tab = open_desk()
+  set_slider(tab, "Over the edge", "30")
+  tab.click("Twang")
+  hold(tab, "left", 1s)
+  expect tab.is_visible("drag it in while it buzzes")
+}
