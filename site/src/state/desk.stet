@@ -47,6 +47,9 @@ pub fn slide_to(overhang: F64) {
   claim @arranged == (old @arranged).slid_to(overhang)
   claim identical(@orders, old @orders + [:arrange(@arranged)])
 
+  // Only a strip that really moves in counts toward the swoop.
+  claim if @arranged.overhang >= old @arranged.overhang { identical(@slid_in, old @slid_in) }
+
   @player_moves += 1
   if @strip.state == :swinging and overhang < @arranged.overhang {
     @slid_in += @arranged.overhang - overhang
