@@ -51,11 +51,12 @@ pub fn slide_to(overhang: F64) {
   claim if @arranged.overhang >= old @arranged.overhang { identical(@slid_in, old @slid_in) }
 
   @player_moves += 1
-  if @strip.state == :swinging and overhang < @arranged.overhang {
-    @slid_in += @arranged.overhang - overhang
+  slid = @arranged.slid_to(overhang)
+  if @strip.state == :swinging and slid.overhang < @arranged.overhang {
+    @slid_in += @arranged.overhang - slid.overhang
   }
 
-  arrange(@arranged.slid_to(overhang))
+  arrange(slid)
 }
 
 pub fn pull(bend: Bend) {
