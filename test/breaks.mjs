@@ -3,9 +3,7 @@
 // passes from the audio thread to the page and back again.
 import assert from "node:assert/strict"
 import { setTimeout as sleep } from "node:timers/promises"
-import { expectMatch, figure, findBlows, inChromium, record } from "./chromium.mjs"
-
-const isSounding = `heard.slice(-4800).some(sample => Math.abs(sample) > 0.02)`
+import { expectMatch, figure, findBlows, freeze, inChromium, isSounding, record } from "./chromium.mjs"
 
 // Presses the switch in one tab, and waits for the page to hear of it.
 async function switchSound(tab, page, from, to) {
@@ -99,22 +97,10 @@ async function checkTuneAfterStall(page) {
   await sleep(600)
 }
 
-// Chromium's audio thread answers messages even while it's suspended, and another browser's may not.
 async function checkFrozen(page) {
   await page.click("Twang")
   await page.until(isSounding)
-  await page.read(`{
-    const [post, held] = [MessagePort.prototype.postMessage, []]
-    window.thaw = () => {
-      MessagePort.prototype.postMessage = post
-      for (const send of held) send()
-    }
-    MessagePort.prototype.postMessage = function (...message) {
-      if (speakers.state === "running") post.apply(this, message)
-      else held.push(() => post.apply(this, message))
-    }
-    speakers.suspend()
-  }`)
+  await freeze(page)
   await page.until(`!document.querySelector(".blur")`)
   const counted = await figure(page, ".slaps .figure")
   await page.read("thaw()")
