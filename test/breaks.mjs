@@ -3,13 +3,8 @@
 // passes from the audio thread to the page and back again.
 import assert from "node:assert/strict"
 import { setTimeout as sleep } from "node:timers/promises"
-import { expectMatch, figure, findBlows, freeze, inChromium, isSounding, record } from "./chromium.mjs"
-
-// Presses the switch in one tab, and waits for the page to hear of it.
-async function switchSound(tab, page, from, to) {
-  await tab.click(`Sound is ${from}`)
-  await page.until(`document.body.textContent.includes("Sound is ${to}")`)
-}
+import { expectMatch, figure, findBlows, inChromium, isSounding, record } from "./chromium.mjs"
+import { breaks, freeze, switchSound } from "./interruptions.mjs"
 
 // A hidden tab gets no frames, so the page doesn't see how far the audio thread has got.
 async function checkSwitchedWhileHidden(page, other) {
@@ -23,25 +18,6 @@ async function checkSwitchedWhileHidden(page, other) {
   })
   assert(counted > 100)
   assert.equal(findBlows(samples).length, counted, "each slap is heard once")
-}
-
-// Each way that the sound can stop, and how it comes back. `tab` is the one that's in view.
-const breaks = {
-  "the switch": {
-    begin: (page, tab) => switchSound(tab, page, "on", "off"),
-    end: page => switchSound(page, page, "off", "on"),
-  },
-  "a phone call": {
-    begin: page => page.read(`speakers.suspend()`),
-    end: page => page.click("Next slap"),
-  },
-  // The browser says that it's playing, but its device takes no samples.
-  "a stall": {
-    begin: page => page.read(`
-      Object.defineProperty(speakers, "state", { value: "running", configurable: true })
-      speakers.suspend()`),
-    end: page => page.read(`speakers.resume().then(() => delete speakers.state)`),
-  },
 }
 
 // The slaps that have been heard and counted so far.

@@ -150,23 +150,6 @@ export async function expectMatch(page, button, what) {
 
 export const isSounding = `heard.slice(-4800).some(sample => Math.abs(sample) > 0.02)`
 
-// Interrupts the sound. Chromium's audio thread answers messages even while it's suspended, and
-// another browser's may not, so this holds them back until the page's `thaw` is called.
-export function freeze(page) {
-  return page.read(`{
-    const [post, held] = [MessagePort.prototype.postMessage, []]
-    window.thaw = () => {
-      MessagePort.prototype.postMessage = post
-      for (const send of held) send()
-    }
-    MessagePort.prototype.postMessage = function (...message) {
-      if (speakers.state === "running") post.apply(this, message)
-      else held.push(() => post.apply(this, message))
-    }
-    speakers.suspend()
-  }`)
-}
-
 // Starts Chromium, and gives `play` a function that opens the page in a new tab.
 export async function inChromium(play) {
   const server = await serveSite()

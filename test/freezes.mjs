@@ -3,7 +3,8 @@
 // learn how far the sound got.
 import assert from "node:assert/strict"
 import { setTimeout as sleep } from "node:timers/promises"
-import { expectMatch, findBlows, freeze, inChromium, isSounding, record } from "./chromium.mjs"
+import { expectMatch, findBlows, inChromium, isSounding, record } from "./chromium.mjs"
+import { breaks, freeze, holdMessages } from "./interruptions.mjs"
 
 // A hidden tab gets no frames, so the page's last look is four seconds old.
 async function checkFrozenWhileHidden(page, other) {
@@ -23,7 +24,31 @@ async function checkFrozenWhileHidden(page, other) {
   assert.equal((await expectMatch(page, "Twang", "The twang after that")).length, 263)
 }
 
+// What's heard before a break is the start of the twang, and what's heard after it is the end. So a
+// slap is heard twice just when those add up to more than the twang has.
+async function checkUnanswered(page, tab, name, isHeld) {
+  const what = `After ${name} with no answer, ${tab === page ? "in view" : "while hidden"}`
+  const { counted, samples } = await record(page, "Twang", async () => {
+    await page.until(isSounding)
+    await tab.show()
+    await sleep(1200)
+    await holdMessages(page, isHeld)
+    await breaks[name].begin(page, tab)
+    await page.show()
+    await sleep(1300)
+    await breaks[name].end(page)
+    await page.read("thaw()")
+  })
+  const heard = findBlows(samples).length
+  assert.equal(counted, 148, `${what}: ${counted} counted`)
+  assert(heard <= counted, `${what}: ${heard} heard, ${counted} counted`)
+  console.log(`${what}: ${heard} slaps were heard, and ${counted} were counted.`)
+}
+
 await inChromium(async open => {
   const [other, page] = [await open(), await open()]
   await checkFrozenWhileHidden(page, other)
+  await page.click("Plastic ruler")
+  for (const name of Object.keys(breaks)) await checkUnanswered(page, other, name)
+  await checkUnanswered(page, page, "a phone call", `speakers.state !== "running"`)
 })
