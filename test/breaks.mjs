@@ -85,6 +85,21 @@ async function checkFrozen(page) {
   await expectMatch(page, "Twang", "The twang after a freeze")
 }
 
+// The player doesn't wait for a frozen twang to end. Their next one is what wakes the speakers, which
+// takes a moment.
+async function checkTwangWhileFrozen(page) {
+  await page.click("Twang")
+  await page.until(isSounding)
+  await freeze(page)
+  await sleep(1300)
+  await page.read(`{
+    const resume = speakers.resume.bind(speakers)
+    const pause = () => new Promise(wake => setTimeout(wake, 100))
+    speakers.resume = () => pause().then(thaw).then(pause).then(resume)
+  }`)
+  await expectMatch(page, "Twang", "The twang that ends a freeze")
+}
+
 await inChromium(async open => {
   const [other, page] = [await open(), await open()]
   await checkSwitchedWhileHidden(page, other)
@@ -93,4 +108,5 @@ await inChromium(async open => {
   }
   await checkTuneAfterStall(page)
   await checkFrozen(page)
+  await checkTwangWhileFrozen(page)
 })

@@ -112,8 +112,7 @@ fn play_aloud() {
     } else if was_aloud {
       await take_back(edit instrument)
     } else {
-      // A twang waits for a speaker that's waking up, so that its first slaps aren't lost.
-      move_silently(if speaker.wake.running { 0.0 } else { seconds })
+      move_silently(seconds)
     }
   }
 }
@@ -135,8 +134,15 @@ fn take_back(edit instrument: Kept<Instrument>) {
   last_seen = copy @strip
   go_on_if_unanswered()
   moved = await instrument.run((edit it) => it.hand_back())
+  if @strip == last_seen {
+    report(moved, 0)
+  } else {
+    // The page has gone on from its last look, and may be behind what was heard. So the rest of
+    // that twang stays silent.
+    await until @strip.twangs != last_seen.twangs or @strip.state != :swinging
+  }
+
   go_on_if_unanswered.stop()
-  if @strip == last_seen { report(moved, 0) }
 }
 
 // A browser might freeze the audio thread for as long as its sound is interrupted.
@@ -170,7 +176,12 @@ fn move_silently(seconds: F64) {
 
   // A hidden tab gets no frames, so a long gap counts as a short one.
   ticks = (seconds * F64(ticks_a_second)).round().to_int_clamped(0, ticks_a_second / 4)
-  for _ in 0..ticks { _ = moved.step() }
+
+  // A twang waits for a speaker that's waking up, so that its first slaps aren't lost.
+  if not speaker.wake.running {
+    for _ in 0..ticks { _ = moved.step() }
+  }
+
   for order in @orders { moved.obey(order) }
   report(moved, @orders.size)
 }
