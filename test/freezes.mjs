@@ -3,7 +3,7 @@
 // learn how far the sound got.
 import assert from "node:assert/strict"
 import { setTimeout as sleep } from "node:timers/promises"
-import { expectMatch, findBlows, inChromium, isSounding, record } from "./chromium.mjs"
+import { expectMatch, figure, findBlows, inChromium, isSounding, record } from "./chromium.mjs"
 import { breaks, freeze, holdMessages } from "./interruptions.mjs"
 
 // A hidden tab gets no frames, so the page's last look is four seconds old.
@@ -19,9 +19,10 @@ async function checkFrozenWhileHidden(page, other) {
     await page.read(`speakers.resume().then(thaw)`)
   })
   const heard = findBlows(samples).length
-  assert.equal(counted, 263)
+  assert.deepEqual([counted, await figure(page, ".total")], [263, 263])
   assert(heard <= counted, `After a freeze while hidden: ${heard} heard, ${counted} counted`)
   assert.equal((await expectMatch(page, "Twang", "The twang after that")).length, 263)
+  assert.equal(await figure(page, ".total"), 526)
 }
 
 // What's heard before a break is the start of the twang, and what's heard after it is the end. So a

@@ -15,6 +15,7 @@ pub fn Instrument.obey(edit self, orders: [Order]) {
   claim Voice.slap never called and Voice.clink never called
   claim every order in orders { Motion.obey(order: order) called }
   claim Motion.obey.calls.size == orders.size
+  claim @motion.total_contacts == old @motion.total_contacts
 
   for order in orders { @motion.obey(order) }
 }
@@ -40,6 +41,7 @@ pub fn Instrument.take_up(edit self, motion: Motion) {
 pub fn Instrument.fill(edit self, edit block: [F32]) {
   // As many slaps are sounded as contacts are counted, and the same goes for the coin's clinks.
   claim Voice.slap.calls.size == @motion.contacts - old @motion.contacts
+  claim Voice.slap.calls.size == @motion.total_contacts - old @motion.total_contacts
   claim Voice.clink.calls.size == @motion.clinks - old @motion.clinks
 
   // Each is sounded in the very tick that it happened in, just as it happened.

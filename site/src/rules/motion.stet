@@ -43,6 +43,9 @@ pub type Motion {
   pub readonly ticks: Int = 0,
   pub readonly contacts: Int = 0,
   pub readonly clinks: Int = 0,
+  // The contacts of every twang so far. It travels with the strip, so it misses nothing that
+  // happens between two of the page's looks.
+  pub readonly total_contacts: Int = 0,
   // The overhang that the strip is sliding toward.
   goal: F64,
 }
@@ -62,6 +65,9 @@ pub fn Motion.obey(edit self, order: Order) {
   claim @contacts == (if @twangs == old @twangs { old @contacts } else { 0 })
   claim @clinks == (if @twangs == old @twangs { old @clinks } else { 0 })
   claim if @twangs != old @twangs { order is :release and old @state == :held }
+
+  // No order changes the total at all.
+  claim @total_contacts == old @total_contacts
 
   // The strip is set up exactly as it's told. Only a swinging one takes time to slide there.
   claim if order is :arrange(wanted) {
@@ -128,6 +134,7 @@ pub fn Motion.step(edit self) -> Impacts {
   // A contact is the strip coming down after it has been lifted. Each one is counted once.
   claim (result.contact is not none) == (old @half == :up and @half == :down)
   claim @contacts == old @contacts + (if result.contact is not none { 1 } else { 0 })
+  claim @total_contacts - old @total_contacts == @contacts - old @contacts
   claim @twangs == old @twangs
 
   // A clink is the coin coming down on the strip from the air. Each of those is counted once too.
@@ -177,6 +184,7 @@ fn Motion.swing_on(edit self) -> Contact? {
   if @half == :up { return none }
 
   @contacts += 1
+  @total_contacts += 1
   contact = Contact { swing: @swing, ticks_ago }
   if @swing < least_swing { @stop() }
   contact

@@ -1,4 +1,4 @@
-import ./helpers { twanged }
+import ./helpers { full_pull, twanged }
 import ./pitch { pitch }
 import ./setup { Putty }
 import ./shape { height, travel }
@@ -91,6 +91,25 @@ test "catching the strip, or swapping it for another, stops it and keeps the cou
   strip.obey(order)
   run(edit strip, 4800)
   expect strip.state != :swinging and strip.contacts == 4
+}
+
+test "the total is the sum of every twang's own count, however soon each is cut short" (
+  setup: Setup,
+  turns: [(u8, Order, Bool); 6],
+) {
+  var strip = twanged(setup)
+  var counts = Map<Int, Int>()
+  for (pause, order, twangs_again) in turns {
+    run(edit strip, 8 * Int(pause))
+    counts[strip.twangs] = strip.contacts
+    strip.obey(order)
+    if twangs_again {
+      strip.obey(:pull(full_pull))
+      strip.obey(:release)
+    }
+
+    expect strip.total_contacts == counts.values().sum()
+  }
 }
 
 test "a coin rattles on the strip, stays near it, and ends up lying on it" {

@@ -43,7 +43,8 @@ test "a coin's clinks are counted apart from the slaps" {
   wait(5s)
   var strip = twanged(Setup { coin: 60.0 }, bend: Bend { amount: 0.9 })
   while strip.state == :swinging { _ = strip.step() }
-  expect tab.texts(css(".slaps dd")) == ["{strip.contacts}", "and {strip.clinks} coin clinks"]
+  expect tab.texts(css(".slaps dd"))
+    == ["{strip.contacts}", "{strip.contacts} in all", "and {strip.clinks} coin clinks"]
 }
 
 test "the coin can be dragged from the desk to the strip, and off again" {

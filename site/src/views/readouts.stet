@@ -15,6 +15,7 @@ pub view Readouts() {
     <div class="slaps">
       <dt>"Slaps"</dt>
       <dd class="figure">{desk.strip.contacts.with_commas()}</dd>
+      <dd class="total">"{desk.strip.total_contacts.with_commas()} in all"</dd>
       if desk.strip.setup.coin is not none or desk.strip.clinks > 0 {
         <dd class="clinks">"and {desk.strip.clinks.with_noun("coin clink", "coin clinks")}"</dd>
       }
