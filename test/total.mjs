@@ -3,7 +3,8 @@
 // Chromium. The audio thread plays on between the page's looks, so a page test can't do this.
 import assert from "node:assert/strict"
 import { setTimeout as sleep } from "node:timers/promises"
-import { figure, findBlows, inChromium } from "./chromium.mjs"
+import { figure, findBlows, inChromium, isSounding } from "./chromium.mjs"
+import { freeze } from "./interruptions.mjs"
 
 // Waits for the strip to rest, and returns the big figure.
 async function expectAllCounted(page, what) {
@@ -33,7 +34,45 @@ async function checkQuickTwangs(page) {
   await expectAllCounted(page, "Thirty quick twangs")
 }
 
+// Plays in a hidden tab, and freezes. The page then goes on from far behind what's been heard.
+async function fallBehind(page, other) {
+  await page.show()
+  await page.click("Hacksaw blade")
+  await page.click("Twang")
+  await page.until(isSounding)
+  await other.show()
+  await sleep(3000)
+  await freeze(page)
+  await page.show()
+  await sleep(1300)
+}
+
+// The player ends that twang before the page has caught up. The audio thread's late answer has the
+// slaps that are missing, whether it comes before that or after.
+async function checkCutShortWhileBehind(page, other, answersFirst) {
+  await fallBehind(page, other)
+  if (answersFirst) await page.read("speakers.resume().then(thaw)")
+  await sleep(100)
+  await page.click("Plastic ruler")
+  await sleep(100)
+  if (!answersFirst) await page.read("thaw()")
+  const counted = await expectAllCounted(page, "A twang that was stopped while the page was behind")
+  assert.equal(counted, await figure(page, ".total"))
+}
+
+async function checkTwangWhileBehind(page, other) {
+  await fallBehind(page, other)
+  await page.read("thaw()")
+  await page.click("Twang")
+  assert.equal(await expectAllCounted(page, "A second twang while the page was behind"), 263)
+}
+
 await inChromium(async open => {
-  await checkTune(await open())
+  const other = await open()
+  await checkTune(other)
   await checkQuickTwangs(await open())
+  for (const answersFirst of [true, false]) {
+    await checkCutShortWhileBehind(await open(), other, answersFirst)
+  }
+  await checkTwangWhileBehind(await open(), other)
 })

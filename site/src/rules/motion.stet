@@ -129,6 +129,27 @@ fn Motion.stop(edit self) {
   @setup = @setup.slid_to(@goal)
 }
 
+// The page and the audio thread have each played the same twang to an end of their own. The audio
+// thread got to `heard`, and the page to a total of `counted`, so this adds any slaps that it
+// missed.
+pub fn Motion.count_missed(edit self, heard: Motion, counted: Int) {
+  // That twang is in the total once, with the greater of its two counts.
+  claim @total_contacts - (old @total_contacts - counted) == max(counted, heard.total_contacts)
+
+  // So the total never goes down, and no slap that was heard is left out of it.
+  claim @total_contacts >= old @total_contacts
+  claim if counted <= old @total_contacts { @total_contacts >= heard.total_contacts }
+
+  // A later twang's own count is left alone, and so is everything else.
+  claim @contacts - old @contacts
+    == (if @twangs == heard.twangs { @total_contacts - old @total_contacts } else { 0 })
+  claim identical(self, Motion { ..old self, contacts: @contacts, total_contacts: @total_contacts })
+
+  missed = max(heard.total_contacts - counted, 0)
+  @total_contacts += missed
+  if @twangs == heard.twangs { @contacts += missed }
+}
+
 // Moves on by a tick.
 pub fn Motion.step(edit self) -> Impacts {
   // A contact is the strip coming down after it has been lifted. Each one is counted once.

@@ -26,6 +26,9 @@ pub var film = sample()
 var orders: List<Order> = []
 var last_frame = 0.0
 
+// The total at the end of a twang that the page had to finish without the audio thread's answer.
+var total_unanswered = 0
+
 // How many times the player has slid, pulled or twanged the strip.
 pub var player_moves = 0
 
@@ -138,8 +141,9 @@ fn take_back(edit instrument: Kept<Instrument>) {
     report(moved, 0)
   } else {
     // The page has gone on from its last look, and may be behind what was heard. So the rest of
-    // that twang stays silent.
-    await until @strip.twangs != last_seen.twangs or @strip.state != :swinging
+    // that twang stays silent, and if it's cut short, the answer makes up its count.
+    await until not is_swinging(last_seen.twangs)
+    @strip.count_missed(moved, @total_unanswered)
   }
 
   go_on_if_unanswered.stop()
@@ -150,8 +154,15 @@ action go_on_if_unanswered() {
   restart if running
 
   await sleep(1s)
+  twang = @strip.twangs
+  while is_swinging(twang) { move_silently(await next_busy_frame()) }
+
+  // A frame's orders come after its ticks, so any new twang hasn't slapped yet.
+  @total_unanswered = @strip.total_contacts
   await play_silently()
 }
+
+fn is_swinging(twang: Int) -> Bool { @strip.twangs == twang and @strip.state == :swinging }
 
 // Another tab can switch the sound off while this one is hidden, and gets no frames.
 fn next_frame_or_mute() -> F64 {
