@@ -11,7 +11,7 @@ const shown_hertz = 0.8
 
 // The tick of the film that's showing. It moves by a fraction of a tick when the pitch is high.
 var playhead = 0.0
-pub var is_paused = Window.matches_media("(prefers-reduced-motion: reduce)")
+pub var is_paused = prefers_stillness()
 
 pub live is_live = desk.strip.state == :swinging and not @is_paused
 pub live moment = @playhead.to_int_clamped(0, desk.film.ticks)
@@ -19,6 +19,8 @@ pub live shown = if desk.strip.state == :held { desk.strip } else { desk.film.at
 pub live slowdown = pitch(@shown.setup) / shown_hertz
 
 live twang = desk.strip.twangs
+
+fn prefers_stillness() -> Bool { Window.matches_media("(prefers-reduced-motion: reduce)") }
 
 pub fn pause_or_play() { @is_paused = not @is_paused }
 
@@ -37,7 +39,7 @@ task start_each_twang {
 
   if @twang == 0 { return }
   @playhead = 0.0
-  @is_paused = false
+  if not prefers_stillness() { @is_paused = false }
 }
 
 task follow_live {

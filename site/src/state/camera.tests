@@ -1,5 +1,5 @@
 import test_tabs { BrowserTab, css, wait }
-import ../page_helpers { open_desk, set_slider, settle, slaps_shown }
+import ../page_helpers { is_buzzing, open_desk, set_slider, settle, slaps_shown }
 
 with test_tabs
 
@@ -79,6 +79,63 @@ test "a new twang restarts a paused camera, which rewinds when that's over" {
   expect mode(tab).starts_with("Live")
   wait(5s)
   expect mode(tab).starts_with("Replay") and position(tab).starts_with("Slap 1 ")
+}
+
+fn open_with_reduced_motion() -> BrowserTab {
+  tab = open_desk()
+  tab.set_reduced_motion(true)
+  tab.reload()
+  tab
+}
+
+test "with reduced motion, a twang leaves the camera paused at its first moment" {
+  set_time_limit(2m)
+  tab = open_with_reduced_motion()
+  tab.set_frame_rate(10)
+  tab.click("Twang")
+  wait(10s)
+  expect slaps_shown(tab) == 148 and mode(tab) == "Paused" and position(tab) == "0.0 ms"
+  expect tab.texts(css(".length.active")) == ["going down: 120 mm, 47 Hz"]
+  tab.click("Next slap")
+  expect position(tab) == "Slap 1 · 20.8 ms"
+  set_slider(tab, "Moment of the twang", "2400")
+  expect position(tab) == "Slap 2 · 50.0 ms" and mode(tab) == "Paused"
+}
+
+test "with reduced motion, a playing camera follows a twang, and a paused one only rewinds" {
+  tab = open_with_reduced_motion()
+  tab.click("Play")
+  tab.click("Twang")
+  wait(500ms)
+  expect mode(tab).starts_with("Live")
+  tab.click("Pause")
+  expect position(tab).starts_with("Slap ")
+  tab.click("Twang")
+  wait(500ms)
+  expect mode(tab) == "Paused" and position(tab) == "0.0 ms" and is_buzzing(tab)
+}
+
+test "with reduced motion, a trick doesn't start the camera" {
+  set_time_limit(2m)
+  tab = open_with_reduced_motion()
+  tab.click(each("The swoop", "A bit of Grieg"))
+  for _ in 0..4 {
+    wait(150ms)
+    expect mode(tab) == "Paused" and position(tab) == "0.0 ms" and is_buzzing(tab)
+  }
+}
+
+test "a wish for reduced motion counts from when it's made, without a reload" {
+  tab = open_desk()
+  tab.click("Pause")
+  tab.set_reduced_motion(true)
+  tab.click("Twang")
+  wait(200ms)
+  expect mode(tab) == "Paused"
+  tab.set_reduced_motion(false)
+  tab.click("Twang")
+  wait(200ms)
+  expect mode(tab).starts_with("Live")
 }
 
 test "the live view takes a second and a quarter over each cycle" {
