@@ -103,3 +103,22 @@ test "no strip is drawn in the wood as it swings, and nor is its blur" {
     expect not enters_wood(middle_of(points_of(tab, ".blur .top:nth-child({i})")))
   }
 }
+
+// The desk is slanted, so this asks a little more than that they don't touch.
+fn expect_hint_is_clear(tab: BrowserTab) {
+  (hint, picture) = (tab.bounding_box(css(".hint")), tab.bounding_box(css(".scene")))
+  expect picture.x < hint.x and hint.x + hint.width < picture.x + picture.width
+  expect picture.y < hint.y and hint.y + hint.height < picture.y + picture.height
+  for part in tab.bounding_boxes(css(".leg, .desk-top, .desk-side, .desk-front, .twang")) {
+    expect not hint.overlaps(part)
+  }
+}
+
+test "the first hint is whole, and clear of the desk and its legs" {
+  tab = open_desk()
+  for overhang in ["30", "60", "220"] {
+    set_slider(tab, "Over the edge", overhang)
+    expect tab.is_visible("pull down and let go")
+    expect_hint_is_clear(tab)
+  }
+}
