@@ -1,6 +1,6 @@
 // These read the drawing back, where y runs down the screen.
 import test_tabs { BrowserTab, css, wait }
-import ../page_helpers { enters_wood, open_desk, points_of, set_slider }
+import ../page_helpers { enters_wood, open_desk, points_of, set_slider, settle }
 import ../rules/shape { Point }
 import ../rules/strips { Strip }
 
@@ -119,6 +119,23 @@ test "the first hint is whole, and clear of the desk and its legs" {
   for overhang in ["30", "60", "220"] {
     set_slider(tab, "Over the edge", overhang)
     expect tab.is_visible("pull down and let go")
+    expect_hint_is_clear(tab)
+  }
+}
+
+test "so is each hint, at every length and in a window of any width" {
+  set_time_limit(3m)
+  tab = open_desk()
+  tab.resize(each(320, 521, 1280), 800)
+  if each(false, true) {
+    tab.click("Twang")
+    tab.press("0")
+    settle()
+    expect tab.is_visible("drag it in while it buzzes")
+  }
+
+  for overhang in 30..=220 by 10 {
+    set_slider(tab, "Over the edge", "{overhang}")
     expect_hint_is_clear(tab)
   }
 }
