@@ -7,4 +7,4 @@
 
 .hint { opacity: 0.8 }
 .hint path { fill: none; stroke: var(--chalk); stroke-width: 1.1; stroke-linecap: round; stroke-linejoin: round }
-.hint text { fill: var(--chalk); font: italic 11px var(--font-chalk); text-anchor: middle }
+.hint text { fill: var(--chalk); font: italic 11px var(--font-chalk) }

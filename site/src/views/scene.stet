@@ -92,17 +92,22 @@ fn placement(load: Load) -> Text {
   "translate({coordinates(pointers.carried_to(load) else home)})"
 }
 
+// The desk's farthest corner is at 37. A hint's words begin here and run to the right, so
+// they're clear of it however wide the font is.
+const hint_left = 40.0
+
 // Chalk on the board shows the next thing to try, until the player has made the swoop.
 view Hint() {
   if desk.strip.twangs == 0 {
-    <g class="hint" transform="translate({min(desk.strip.setup.overhang, 125.0)} 0)">
-      <path d="M-4 14q3 14 0 30m-5 -7l5 7l6 -6"/>
-      <text x="-4" y="60">"pull down and let go"</text>
+    arrow = (desk.strip.setup.overhang - 4.0).clamp(hint_left + 5.0, 121.0)
+    <g class="hint">
+      <path d="M{arrow} 14q3 14 0 30m-5 -7l5 7l6 -6"/>
+      <text x={hint_left} y="60">"pull down and let go"</text>
     </g>
   } else if not desk.has_swooped {
     <g class="hint">
       <path d="M130 58q-35 4 -70 0m7 -4l-7 4l7 6"/>
-      <text x="88" y="78">"drag it in while it buzzes"</text>
+      <text x={hint_left} y="78">"drag it in while it buzzes"</text>
     </g>
   }
 }
