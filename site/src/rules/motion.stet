@@ -58,6 +58,9 @@ pub fn Motion.bend(self) -> Bend {
   Bend { half: @half, amount: fraction(@swing * (pi * @progress).sin()) }
 }
 
+// The setup that was last asked for, which a swinging strip may still be sliding toward.
+pub fn Motion.arranged(self) -> Setup { @setup.slid_to(@goal) }
+
 pub fn Motion.seconds(self) -> F64 { F64(@ticks) / F64(ticks_a_second) }
 
 pub fn Motion.obey(edit self, order: Order) {

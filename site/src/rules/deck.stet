@@ -1,0 +1,102 @@
+// The tape deck, which stands between the player and the strip. It keeps time in the strip's own
+// ticks, so a take is the same at any frame rate, with the sound on or off.
+import ./motion { Motion, Order }
+import ./setup { Setup }
+import ./shape { Bend }
+import ./tape { Cue, Elapsed, Move, Tape, longest_take }
+
+// A recording is `waiting` until its first twang.
+pub type Mode = idle | waiting | recording | playing
+
+pub type Command = order(Order) | record | play(Tape) | stop
+
+// How a recording turned out. It's blank if nothing was twanged.
+pub type Recording = blank | made(Tape)
+
+pub type Deck {
+  pub readonly mode: Mode = :idle,
+  pub readonly elapsed: Elapsed = 0,
+  // The one that's being recorded or played.
+  tape: Tape = Tape { setup: Setup {}, first_pull: Bend {} },
+  next_cue: Size = 0,
+  // The recordings that have ended, and have yet to be collected.
+  ended: List<Recording> = [],
+}
+
+pub fn Deck.new() -> Deck { Deck {} }
+
+pub fn Deck.is_running(self) -> Bool { @mode is :recording | :playing }
+
+pub fn Deck.collect(edit self) -> List<Recording> { replace(edit @ended, []) }
+
+pub fn Deck.obey(edit self, command: Command, edit strip: Motion) {
+  // No command adds to the total, even one that starts a take.
+  claim strip.total_contacts == old strip.total_contacts
+
+  match command {
+    :order(order) => @pass_on(order, edit strip)
+    :record => {
+      @stop(edit strip)
+      @mode = :waiting
+    }
+    :play(tape) => @play(tape, edit strip)
+    :stop => @stop(edit strip)
+  }
+}
+
+fn Deck.pass_on(edit self, order: Order, edit strip: Motion) {
+  if @mode == :playing {
+    @mode = :idle
+
+    // Nobody is left to let go of a strip that the take was bending.
+    if strip.state == :held { strip.obey(:hush) }
+  }
+
+  before = copy strip
+  strip.obey(order)
+  if @mode == :recording and strip != before {
+    @tape.cues.push(Cue { tick: @elapsed, move: Move(order, before.arranged()) })
+  } else if @mode == :waiting and strip.twangs != before.twangs {
+    first_pull = Bend { half: strip.half, amount: strip.swing }
+    @start(:recording, Tape { setup: strip.setup, first_pull, ticks: longest_take })
+  }
+}
+
+fn Deck.play(edit self, tape: Tape, edit strip: Motion) {
+  @stop(edit strip)
+  strip.obey(:arrange(tape.setup))
+  strip.obey(:pull(tape.first_pull))
+  strip.obey(:release)
+  @start(:playing, tape)
+  @do_what_is_due(edit strip)
+}
+
+fn Deck.start(edit self, mode: Mode, tape: Tape) {
+  (@mode, @tape, @elapsed, @next_cue) = (mode, tape, 0, 0)
+}
+
+fn Deck.stop(edit self, edit strip: Motion) {
+  strip.obey(:hush)
+  if @mode == :waiting { @ended.push(:blank) }
+  if @mode == :recording { @ended.push(:made(Tape { ..@tape, ticks: @elapsed })) }
+  @mode = :idle
+}
+
+// Moves on by a tick, just after the strip has.
+pub fn Deck.advance(edit self, edit strip: Motion) {
+  claim strip.total_contacts == old strip.total_contacts
+  claim if not old @is_running() { identical(strip, old strip) and identical(self, old self) }
+
+  if not @is_running() { return }
+  @elapsed += 1
+  @do_what_is_due(edit strip)
+}
+
+fn Deck.do_what_is_due(edit self, edit strip: Motion) {
+  while @mode == :playing and @tape.cues.get(@next_cue) is some(cue) and cue.tick <= @elapsed {
+    strip.obey(cue.move.as_order(strip.arranged()))
+    @next_cue += 1
+  }
+
+  if @elapsed >= @tape.ticks { @stop(edit strip) }
+}
