@@ -33,6 +33,12 @@ pub fn Deck.obey(edit self, command: Command, edit strip: Motion) {
   // No command adds to the total, even one that starts a take.
   claim strip.total_contacts == old strip.total_contacts
 
+  // An order goes to the strip as it is. Nothing else does, unless a take was bending the strip.
+  claim if command is :order(order) { Motion.obey(order: order) called }
+  claim if command is :order(_) and not (old @mode == :playing and old strip.state == :held) {
+    Motion.obey.calls.size == 1
+  }
+
   match command {
     :order(order) => @pass_on(order, edit strip)
     :record => {
@@ -77,19 +83,36 @@ fn Deck.start(edit self, mode: Mode, tape: Tape) {
 
 fn Deck.stop(edit self, edit strip: Motion) {
   strip.obey(:hush)
+  @finish()
+}
+
+fn Deck.finish(edit self) {
   if @mode == :waiting { @ended.push(:blank) }
   if @mode == :recording { @ended.push(:made(Tape { ..@tape, ticks: @elapsed })) }
   @mode = :idle
 }
 
-// Moves on by a tick, just after the strip has.
-pub fn Deck.advance(edit self, edit strip: Motion) {
+// Moves on by a tick, just after the strip has. It returns whether a take gave the strip an order.
+pub fn Deck.advance(edit self, edit strip: Motion) -> ignorable Bool {
   claim strip.total_contacts == old strip.total_contacts
   claim if not old @is_running() { identical(strip, old strip) and identical(self, old self) }
 
-  if not @is_running() { return }
+  if not @is_running() { return false }
+  cues_done = @next_cue
   @elapsed += 1
   @do_what_is_due(edit strip)
+  @next_cue > cues_done
+}
+
+// Moves on to where the audio thread's copy of this deck has got. The strip has been seen to there.
+pub fn Deck.catch_up(edit self, elapsed: Elapsed) {
+  if not @is_running() { return }
+  @elapsed = elapsed
+  if @mode == :playing {
+    @next_cue = @tape.cues.partition_point(cue => cue.tick <= elapsed)
+  }
+
+  if @elapsed >= @tape.ticks { @finish() }
 }
 
 fn Deck.do_what_is_due(edit self, edit strip: Motion) {

@@ -1,6 +1,6 @@
-// The record of one twang. It keeps the strip's state from each time that the page looked, which is
-// also the only time that orders are given. Any tick in between can be worked out again exactly,
-// so the slow motion shows what was heard and not an imitation of it.
+// The record of one twang. It keeps the strip's state from each time that the page looked, and each
+// time that it was given an order. Any tick in between can be worked out again exactly, so the slow
+// motion shows what was heard and not an imitation of it.
 import ./motion { Motion, tick }
 import ./pitch { frequency, pitch }
 import ./setup { Setup }

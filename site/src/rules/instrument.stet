@@ -1,5 +1,7 @@
-// A strip and its voice. This is all that runs on the browser's audio thread.
-import ./motion { Motion, Order }
+// A strip, its tape deck and its voice. This is all that runs on the browser's audio thread.
+import ./deck { Command, Deck }
+import ./motion { Motion }
+import ./tape { Elapsed }
 import ./voice { Voice }
 
 pub type Instrument {
@@ -7,42 +9,62 @@ pub type Instrument {
   // Whether it has been asked for samples since it last handed the strip back.
   pub readonly is_awake: Bool = false,
   voice: Voice = Voice(),
+  deck: Deck = Deck(),
+  cued: List<Motion> = [],
 }
+
+// What the page is told once a frame. A tape would be too much to send, so the page has a deck of
+// its own. `cued` has the strip as it was after each of a take's orders since the last look.
+pub data Look { strip: Motion, elapsed: Elapsed, cued: List<Motion> }
 
 pub fn Instrument.new(motion: Motion) -> Instrument { Instrument { motion } }
 
-pub fn Instrument.obey(edit self, orders: [Order]) {
+pub fn Instrument.obey(edit self, commands: [Command]) {
   claim Voice.slap never called and Voice.clink never called
-  claim every order in orders { Motion.obey(order: order) called }
-  claim Motion.obey.calls.size == orders.size
+  claim every command in commands { Deck.obey(command: command) called }
+  claim Deck.obey.calls.size == commands.size
   claim @motion.total_contacts == old @motion.total_contacts
 
-  for order in orders { @motion.obey(order) }
+  for command in commands { @deck.obey(command, edit @motion) }
+}
+
+pub fn Instrument.look(edit self) -> Look {
+  claim identical(result.strip, @motion) and identical(@motion, old @motion)
+
+  // The page's deck has made the same recordings.
+  _ = @deck.collect()
+  Look { strip: @motion, elapsed: @deck.elapsed, cued: replace(edit @cued, []) }
 }
 
 // Stops playing the strip, and returns it as it was. Whatever is ringing dies away.
-pub fn Instrument.hand_back(edit self) -> Motion {
-  claim identical(result, old @motion) and @motion.state == :still
+pub fn Instrument.hand_back(edit self) -> Look {
+  claim identical(result.strip, old @motion) and @motion.state == :still and @deck.mode == :idle
 
-  latest = copy @motion
-  @motion.obey(:hush)
+  latest = @look()
+  @deck.obey(:stop, edit @motion)
   @is_awake = false
   latest
 }
 
 // Plays on from where a strip has got to in silence.
-pub fn Instrument.take_up(edit self, motion: Motion) {
-  claim identical(@motion, motion)
+pub fn Instrument.take_up(edit self, motion: Motion, deck: Deck) {
+  claim identical(@motion, motion) and identical(@deck, deck)
 
-  @motion = motion
+  (@motion, @deck) = (motion, deck)
   @voice.restart_hum()
 }
 
 pub fn Instrument.fill(edit self, edit block: [F32]) {
   // As many slaps are sounded as contacts are counted, and the same goes for the coin's clinks.
-  claim Voice.slap.calls.size == @motion.contacts - old @motion.contacts
+  // A take can start a twang's own counts again within a block, so `sound_tick` speaks for those.
   claim Voice.slap.calls.size == @motion.total_contacts - old @motion.total_contacts
-  claim Voice.clink.calls.size == @motion.clinks - old @motion.clinks
+  claim never uses Voice.slap except [Instrument.sound_tick]
+  claim never uses Voice.clink except [Instrument.sound_tick]
+  claim never uses Motion.step except [Instrument.sound_tick]
+  claim if old @deck.mode != :playing {
+    Voice.slap.calls.size == @motion.contacts - old @motion.contacts
+      and Voice.clink.calls.size == @motion.clinks - old @motion.clinks
+  }
 
   // Each is sounded in the very tick that it happened in, just as it happened.
   claim before Voice.slap(_, _, contact) {
@@ -60,9 +82,17 @@ pub fn Instrument.fill(edit self, edit block: [F32]) {
 
   @is_awake = true
   for edit sample in block {
-    impacts = @motion.step()
-    if impacts.contact is some(contact) { @voice.slap(@motion.setup, contact) }
-    if impacts.clink is some(hardness) { @voice.clink(hardness) }
-    sample = F32(@voice.next_sample(@motion))
+    sample = @sound_tick()
+    if @deck.advance(edit @motion) { @cued.push(@motion) }
   }
+}
+
+fn Instrument.sound_tick(edit self) -> F32 {
+  claim Voice.slap.calls.size == @motion.contacts - old @motion.contacts
+  claim Voice.clink.calls.size == @motion.clinks - old @motion.clinks
+
+  impacts = @motion.step()
+  if impacts.contact is some(contact) { @voice.slap(@motion.setup, contact) }
+  if impacts.clink is some(hardness) { @voice.clink(hardness) }
+  F32(@voice.next_sample(@motion))
 }

@@ -4,6 +4,7 @@
 // tones below 16 kHz, and only the start of a blow has anything higher. So with those tones notched
 // out, each blow is a short click in silence. test/chromium.mjs finds them in the same way.
 import math { pi }
+import ./deck { Command, Deck }
 import ./helpers { full_pull }
 import ./instrument { Instrument }
 import ./motion { Motion, Order }
@@ -64,7 +65,7 @@ fn Session.new(setup: Setup) -> Session {
 }
 
 fn Session.obey(edit self, orders: [Order]) {
-  @instrument.obey(orders)
+  @instrument.obey(orders.map(order => Command.order(order)))
   for order in orders { @strip.obey(order) }
 }
 
@@ -246,12 +247,12 @@ test "handing the strip to the page and back is silent, however short the break"
   var session = Session(Setup {})
   session.obey([:pull(full_pull), :release])
   session.run(2000 + 150 * each(0..8))
-  var silent = session.instrument.hand_back()
+  var silent = session.instrument.hand_back().strip
   expect silent == session.strip
   session.strip.obey(:hush)
   session.run(each(0, 128, 4800))
   for _ in 0..700 { _ = silent.step() }
-  session.instrument.take_up(silent)
+  session.instrument.take_up(silent, Deck())
   session.strip = silent
   session.run_to_rest()
   session.expect_match()

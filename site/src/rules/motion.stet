@@ -134,8 +134,9 @@ fn Motion.stop(edit self) {
 
 // The page and the audio thread have each played the same twang to an end of their own. The audio
 // thread got to `heard`, and the page to a total of `counted`, so this adds any slaps that it
-// missed.
-pub fn Motion.count_missed(edit self, heard: Motion, counted: Int) {
+// missed. Once the player has twanged again, it isn't `is_latest`, though a take may have got to a
+// twang with the same number.
+pub fn Motion.count_missed(edit self, heard: Motion, counted: Int, is_latest: Bool) {
   // That twang is in the total once, with the greater of its two counts.
   claim @total_contacts - (old @total_contacts - counted) == max(counted, heard.total_contacts)
 
@@ -144,13 +145,14 @@ pub fn Motion.count_missed(edit self, heard: Motion, counted: Int) {
   claim if counted <= old @total_contacts { @total_contacts >= heard.total_contacts }
 
   // A later twang's own count is left alone, and so is everything else.
+  spec is_same_twang = is_latest and old @twangs == heard.twangs
   claim @contacts - old @contacts
-    == (if @twangs == heard.twangs { @total_contacts - old @total_contacts } else { 0 })
+    == (if is_same_twang { @total_contacts - old @total_contacts } else { 0 })
   claim identical(self, Motion { ..old self, contacts: @contacts, total_contacts: @total_contacts })
 
   missed = max(heard.total_contacts - counted, 0)
   @total_contacts += missed
-  if @twangs == heard.twangs { @contacts += missed }
+  if is_latest and @twangs == heard.twangs { @contacts += missed }
 }
 
 // Moves on by a tick.

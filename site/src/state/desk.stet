@@ -3,9 +3,10 @@ import browser
 import sound
 import worker { Kept }
 import ./speaker
+import ../rules/deck { Command, Deck }
 import ../rules/film { Film, sample }
-import ../rules/instrument { Instrument }
-import ../rules/motion { Motion, Order, ticks_a_second }
+import ../rules/instrument { Instrument, Look }
+import ../rules/motion { Motion, ticks_a_second }
 import ../rules/setup { Setup }
 import ../rules/shape { Bend }
 
@@ -23,10 +24,16 @@ pub var strip = Motion(Setup {})
 // The latest twang.
 pub var film = sample()
 
-var orders: List<Order> = []
+// It's given the same commands as the audio thread's, at the same ticks.
+pub var deck = Deck()
+
+var commands: List<Command> = []
 var last_frame = 0.0
 
-// The total at the end of a twang that the page had to finish without the audio thread's answer.
+// Each twang is a performance, except that all of a take is one. This counts those that have begun.
+var performances = 0
+
+// The total at the end of one that the page had to finish without the audio thread's answer.
 var total_unanswered = 0
 
 // How many times the player has slid, pulled or twanged the strip.
@@ -36,19 +43,21 @@ pub var player_moves = 0
 var slid_in = 0.0
 pub live has_swooped = @slid_in > 20.0
 
-live is_busy = @strip.state == :swinging or not @orders.is_empty()
+live is_busy = is_moving() or not @commands.is_empty()
+
+fn is_moving() -> Bool { @strip.state == :swinging or @deck.is_running() }
 
 pub fn arrange(wanted: Setup) {
   // The strip is sent just what was asked for.
-  claim @arranged == wanted and identical(@orders, old @orders + [:arrange(wanted)])
+  claim @arranged == wanted and identical(@commands, old @commands + [:order(:arrange(wanted))])
 
   @arranged = wanted
-  @orders.push(:arrange(wanted))
+  @commands.push(:order(:arrange(wanted)))
 }
 
 pub fn slide_to(overhang: F64) {
   claim @arranged == (old @arranged).slid_to(overhang)
-  claim identical(@orders, old @orders + [:arrange(@arranged)])
+  claim identical(@commands, old @commands + [:order(:arrange(@arranged))])
 
   // Only a strip that really moves in counts toward the swoop.
   claim if @arranged.overhang >= old @arranged.overhang { identical(@slid_in, old @slid_in) }
@@ -64,11 +73,11 @@ pub fn slide_to(overhang: F64) {
 
 pub fn pull(bend: Bend) {
   @player_moves += 1
-  @orders.push(:pull(bend))
+  @commands.push(:order(:pull(bend)))
 }
 
-pub fn release() { @orders.push(:release) }
-pub fn hush() { @orders.push(:hush) }
+pub fn release() { @commands.push(:order(:release)) }
+pub fn hush() { @commands.push(:order(:hush)) }
 
 pub fn twang(bend: Bend = firm_pull) {
   pull(bend)
@@ -76,7 +85,9 @@ pub fn twang(bend: Bend = firm_pull) {
 }
 
 // A twang that isn't the player's own.
-pub fn flick() { @orders.extend([:pull(firm_pull), :release]) }
+pub fn flick() {
+  @commands.extend([:order(:pull(firm_pull)), :order(:release)])
+}
 
 // The strip moves on the audio thread whenever there's sound, and the page only watches. So the
 // count that's shown comes from the very ticks that were heard.
@@ -101,7 +112,7 @@ fn play_aloud() {
   var is_aloud = false, stalled_for = 0.0
   loop {
     seconds = if is_aloud { await next_frame_or_mute() } else { await next_busy_frame() }
-    if @strip.state != :swinging { stalled_for = 0.0 }
+    if not is_moving() { stalled_for = 0.0 }
     is_on = speaker.is_wanted and context.state == :running
     if is_on and not is_aloud and stalled_for >= longest_stall {
       if await instrument.run((edit it) => it.is_awake) { stalled_for = 0.0 }
@@ -109,9 +120,9 @@ fn play_aloud() {
 
     was_aloud = replace(edit is_aloud, is_on and stalled_for < longest_stall)
     if is_aloud {
-      ticks_before = @strip.ticks
+      before = clocks()
       await move_aloud(edit instrument, starts_afresh: not was_aloud)
-      stalled_for = if @strip.ticks == ticks_before { stalled_for + min(seconds, 0.1) } else { 0.0 }
+      stalled_for = if clocks() == before { stalled_for + min(seconds, 0.1) } else { 0.0 }
     } else if was_aloud {
       await take_back(edit instrument)
     } else {
@@ -120,30 +131,42 @@ fn play_aloud() {
   }
 }
 
+// Between a take's twangs, only the deck's clock runs.
+fn clocks() -> (Int, Int) { (@strip.ticks, @deck.elapsed) }
+
 fn move_aloud(edit instrument: Kept<Instrument>, starts_afresh: Bool) {
-  (latest, sent) = (@strip, @orders)
-  moved = await instrument.run((edit it) => {
-    if starts_afresh { it.take_up(latest) }
+  latest: (Motion, Deck)? = if starts_afresh { (@strip, @deck) } else { none }
+  sent = copy @commands
+  look = await instrument.run((edit it) => {
+    if latest is some((page_strip, page_deck)) { it.take_up(page_strip, page_deck) }
+    seen = it.look()
     it.obey(sent)
-    it.motion
+    seen
   })
 
-  report(moved, sent.size)
+  catch_up(look, sent.size)
+}
+
+fn catch_up(look: Look, obeyed: Size) {
+  @deck.catch_up(look.elapsed)
+  for frame in look.cued { show(frame) }
+  report(look.strip, obeyed)
 }
 
 // The audio thread has played on since the page last looked, for seconds if the tab is hidden. So
 // the page asks where it has got to, and goes on from there.
 fn take_back(edit instrument: Kept<Instrument>) {
-  last_seen = copy @strip
+  last_seen = (copy @strip, copy @deck)
+  performance = @performances
   go_on_if_unanswered()
-  moved = await instrument.run((edit it) => it.hand_back())
-  if @strip == last_seen {
-    report(moved, 0)
+  look = await instrument.run((edit it) => it.hand_back())
+  if (@strip, @deck) == last_seen {
+    catch_up(look, 0)
   } else {
     // The page has gone on from its last look, and may be behind what was heard. So the rest of
-    // that twang stays silent, and if it's cut short, the answer makes up its count.
-    await until not is_swinging(last_seen.twangs)
-    @strip.count_missed(moved, @total_unanswered)
+    // that twang or take stays silent, and if it's cut short, the answer makes up its count.
+    await until not is_going_on(performance)
+    @strip.count_missed(look.strip, @total_unanswered, @performances == performance)
   }
 
   go_on_if_unanswered.stop()
@@ -154,15 +177,17 @@ action go_on_if_unanswered() {
   restart if running
 
   await sleep(1s)
-  twang = @strip.twangs
-  while is_swinging(twang) { move_silently(await next_busy_frame()) }
+  performance = @performances
+  while is_going_on(performance) { move_silently(await next_busy_frame()) }
 
   // A frame's orders come after its ticks, so any new twang hasn't slapped yet.
   @total_unanswered = @strip.total_contacts
   await play_silently()
 }
 
-fn is_swinging(twang: Int) -> Bool { @strip.twangs == twang and @strip.state == :swinging }
+fn is_going_on(performance: Int) -> Bool {
+  @performances == performance and (@strip.state == :swinging or @deck.mode == :playing)
+}
 
 // Another tab can switch the sound off while this one is hidden, and gets no frames.
 fn next_frame_or_mute() -> F64 {
@@ -190,16 +215,28 @@ fn move_silently(seconds: F64) {
 
   // A twang waits for a speaker that's waking up, so that its first slaps aren't lost.
   if not speaker.wake.running {
-    for _ in 0..ticks { _ = moved.step() }
+    var running = replace(edit @deck, Deck())
+    for _ in 0..ticks {
+      _ = moved.step()
+      if running.advance(edit moved) { show(moved) }
+    }
+
+    @deck = running
   }
 
-  for order in @orders { moved.obey(order) }
-  report(moved, @orders.size)
+  report(moved, @commands.size)
 }
 
-// More orders may have joined the queue while the first ones were with the audio thread.
-fn report(moved: Motion, obeyed: Size) {
-  @orders.remove_range(0, obeyed)
+// More commands may have joined the queue while the first ones were with the audio thread.
+fn report(seen: Motion, obeyed: Size) {
+  var moved = copy seen
+  for command in @commands[..obeyed] { @deck.obey(command, edit moved) }
+  @commands.remove_range(0, obeyed)
+  if moved.twangs != seen.twangs { @performances += 1 }
+  show(moved)
+}
+
+fn show(moved: Motion) {
   is_new_twang = moved.twangs != @strip.twangs and moved.state == :swinging
   if is_new_twang { @film = Film(moved) } else if @strip.state == :swinging { @film.add(moved) }
   @strip = moved
