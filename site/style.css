@@ -19,8 +19,10 @@ main {
   grid-template:
     "header header" auto
     "board camera" auto
+    "recorder camera" auto
     "tricks camera" 1fr
-    "controls controls" auto / minmax(0, 1.8fr) minmax(0, 1fr);
+    "controls controls" auto
+    "shelf shelf" auto / minmax(0, 1.8fr) minmax(0, 1fr);
   gap: 12px;
   max-width: 1360px;
   margin-inline: auto;
@@ -79,7 +81,7 @@ hgroup p { color: var(--muted-foreground) }
 @media (hover: none) { .keys { display: none } }
 
 @media (max-width: 900px) {
-  main { grid-template: "header" "board" "tricks" "camera" "controls" / minmax(0, 1fr); padding: 12px 10px 20px }
+  main { grid-template: "header" "board" "recorder" "tricks" "camera" "controls" "shelf" / minmax(0, 1fr); padding: 12px 10px 20px }
   .keys { display: none }
 }
 

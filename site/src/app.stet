@@ -11,6 +11,7 @@ import ./views/controls { Controls }
 import ./views/readouts { Readouts }
 import ./views/scene { Scene }
 import ./views/slow_motion { SlowMotion }
+import ./views/takes { Recorder, Shelf }
 
 // Nothing on the page can sound a slap or a clink except the code that counts them, and nothing but
 // a slap or a clink can set anything ringing.
@@ -41,9 +42,11 @@ view Page() {
       <Readouts/>
       <button class="twang" on.click={desk.twang()}>"Twang"</button>
     </section>
+    <Recorder/>
     <Tricks/>
     <SlowMotion/>
     <Controls/>
+    <Shelf/>
   </main>
 }
 

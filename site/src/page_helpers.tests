@@ -8,10 +8,10 @@ pub fn settle() { wait(50ms) }
 
 // The audio thread keeps real time, and a test's clock doesn't. With the sound off, the page moves
 // the strip by the test's clock.
-pub fn open_desk() -> BrowserTab {
-  tab = open_blank_tab()
+pub fn open_desk(address: Str = "/", browser: Str = "tab") -> BrowserTab {
+  tab = open_blank_tab(browser: browser)
   tab.store(:local, "sound", "false")
-  tab.visit("/")
+  tab.visit(address)
   tab
 }
 
@@ -25,6 +25,32 @@ pub fn pitch_shown(tab: BrowserTab) -> Text { tab.texts(css(".pitch .figure"))[0
 pub fn slaps_shown(tab: BrowserTab) -> Int {
   tab.texts(css(".slaps .figure"))[0].replace(",", "").to_int() else panic("it isn't a count")
 }
+
+pub fn total_shown(tab: BrowserTab) -> Text { tab.texts(css(".total"))[0] }
+
+// A take's tests are long, so they have ten frames a second. This is enough for two.
+pub fn settle_slowly() { wait(250ms) }
+
+pub fn open_slow_desk(address: Str = "/", browser: Str = "tab") -> BrowserTab {
+  tab = open_desk(address: address, browser: browser)
+  tab.set_frame_rate(10)
+  settle_slowly()
+  tab
+}
+
+// Records one twang, and stops after this long.
+pub fn record_twang(tab: BrowserTab, time: Duration) {
+  tab.click("Record")
+  tab.click("Twang")
+  wait(time)
+  tab.click("Stop")
+  settle_slowly()
+}
+
+// Each take on the shelf, as in "Take 1 3.9 s · 148 slaps".
+pub fn shelf_shown(tab: BrowserTab) -> List<Text> { tab.texts(css(".shelf .summary")) }
+
+pub fn names_shown(tab: BrowserTab) -> List<Text> { tab.texts(css(".shelf h3")) }
 
 pub fn is_buzzing(tab: BrowserTab) -> Bool { tab.count(css(".blur")) == 1 }
 

@@ -27,6 +27,21 @@ pub fn Deck.new() -> Deck { Deck {} }
 
 pub fn Deck.is_running(self) -> Bool { @mode is :recording | :playing }
 
+// This doesn't foresee the twang that a recording is waiting for.
+pub fn Deck.mode_after(self, commands: [Command]) -> Mode {
+  var mode = @mode
+  for command in commands {
+    mode = match command {
+      :order(_) => if mode == :playing { :idle } else { mode }
+      :record => :waiting
+      :play(_) => :playing
+      :stop => :idle
+    }
+  }
+
+  mode
+}
+
 pub fn Deck.collect(edit self) -> List<Recording> { replace(edit @ended, []) }
 
 pub fn Deck.obey(edit self, command: Command, edit strip: Motion) {

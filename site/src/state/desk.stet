@@ -2,6 +2,7 @@
 import browser
 import sound
 import worker { Kept }
+import ./recorder
 import ./speaker
 import ../rules/deck { Command, Deck }
 import ../rules/film { Film, sample }
@@ -42,6 +43,9 @@ pub var player_moves = 0
 // How far the strip has ever been slid in while it was swinging.
 var slid_in = 0.0
 pub live has_swooped = @slid_in > 20.0
+
+// What the deck will be doing once it has had its commands, which the buttons show at once.
+pub live mode = @deck.mode_after(@commands)
 
 live is_busy = is_moving() or not @commands.is_empty()
 
@@ -88,6 +92,9 @@ pub fn twang(bend: Bend = firm_pull) {
 pub fn flick() {
   @commands.extend([:order(:pull(firm_pull)), :order(:release)])
 }
+
+pub fn record() { @commands.push(:record) }
+pub fn stop() { @commands.push(:stop) }
 
 // The strip moves on the audio thread whenever there's sound, and the page only watches. So the
 // count that's shown comes from the very ticks that were heard.
@@ -234,6 +241,7 @@ fn report(seen: Motion, obeyed: Size) {
   @commands.remove_range(0, obeyed)
   if moved.twangs != seen.twangs { @performances += 1 }
   show(moved)
+  for recording in @deck.collect() { recorder.finish(recording) }
 }
 
 fn show(moved: Motion) {

@@ -10,6 +10,8 @@ pub fn start_or_stop(trick: Trick) {
   @playing = if @playing == trick { none } else { trick }
 }
 
+pub fn stop() { @playing = none }
+
 task perform {
   restart on @playing
 

@@ -1,0 +1,40 @@
+// The buttons of the tape deck.
+import ./desk
+import ./performer
+import ./shelf { Outcome }
+import ../rules/deck { Recording }
+import ../rules/tape { longest_take }
+
+// What came of the latest recording.
+pub var outcome: Outcome? = none
+
+pub action record() {
+  skip if running
+
+  await until not shelf.is_loading
+
+  // A recording that has only just been stopped is still on its way to the shelf.
+  if shelf.room <= (if desk.deck.mode == :recording { 1 } else { 0 }) {
+    @outcome = :no_room
+    return
+  }
+
+  @outcome = none
+  performer.stop()
+  desk.record()
+}
+
+pub fn stop() {
+  performer.stop()
+  desk.stop()
+}
+
+pub fn finish(recording: Recording) {
+  match recording {
+    :blank => @outcome = :blank
+    :made(tape) => {
+      if tape.ticks == longest_take { performer.stop() }
+      @outcome = shelf.add_recording(tape)
+    }
+  }
+}

@@ -1,0 +1,29 @@
+// The takes that have been kept. Each is stored by itself, so that one tab can't undo another's.
+import clock { random_id }
+import storage
+import ../rules/shelving { Shelved, capacity, free_number, newest_first, next_turn }
+import ../rules/take { Id, Take, id_count }
+import ../rules/tape { Tape }
+
+// What came of trying to add a take.
+pub type Outcome = blank | no_room | shelved(Id)
+
+live stored = storage.records<Shelved>("takes", shows_notice: false)
+
+pub live takes = newest_first(@stored.all.values()).map(shelved => shelved.item)
+pub live is_loading = @stored.is_loading
+pub live has_failed = @stored.has_failed
+pub live room = capacity - @stored.all.size
+
+pub fn find(id: Id) -> Take? { @takes.first_where(kept => kept.id == id) }
+
+// There was room when it began, so it's kept even if there's none now.
+pub fn add_recording(tape: Tape) -> Outcome {
+  number = free_number(@takes.map(kept => kept.name))
+  add(Take(random_id(id_count), "Take {number}", tape))
+}
+
+fn add(item: Take) -> Outcome {
+  @stored.set("{item.id}", Shelved { item, turn: next_turn(@stored.all.values()) })
+  :shelved(item.id)
+}

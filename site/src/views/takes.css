@@ -1,0 +1,18 @@
+h2, h3, p, ul { margin: 0 }
+h2 { font-size: 1.1rem }
+
+.recorder { grid-area: recorder; display: flex; align-items: center; gap: 10px }
+.recorder button { flex: none; min-width: 6.75em; border: 1px solid var(--border); border-radius: 99px; background: var(--card) }
+.recorder :global(svg) { color: #d92d20; fill: currentColor }
+.recorder.on button { background: var(--primary); color: var(--primary-foreground) }
+.recorder.on :global(svg) { color: inherit }
+[role="timer"] { flex: none; font-weight: 600; font-variant-numeric: tabular-nums }
+[role="status"] { min-width: 0; color: var(--muted-foreground); overflow-wrap: anywhere }
+
+.shelf { grid-area: shelf; display: grid; gap: 8px }
+ul { display: grid; grid-template-columns: repeat(auto-fill, minmax(min(100%, 380px), 1fr)); gap: 12px; padding: 0; list-style: none }
+.card { display: grid; align-content: space-between; gap: 8px; margin: 0; padding: 12px 16px; border-radius: 14px }
+
+.summary { display: flex; align-items: baseline; justify-content: space-between; gap: 12px }
+h3 { min-width: 0; font-size: 1rem; white-space: pre-wrap; overflow-wrap: anywhere }
+.facts { flex: none; color: var(--muted-foreground); font-variant-numeric: tabular-nums }

@@ -1,0 +1,74 @@
+// Recording a take, and the shelf that it goes on.
+import icons { Icon }
+import ../rules/motion { ticks_a_second }
+import ../rules/shelving { capacity }
+import ../rules/take { Take }
+import ../rules/tape { longest_take }
+import ../state/desk
+import ../state/recorder
+import ../state/shelf { Outcome }
+
+const storage_warning = "This browser won't store the latest changes to the shelf. "
+  + "Its takes can still be played and sent until this page closes."
+
+fn seconds(ticks: Int) -> Text { "{(F64(ticks) / F64(ticks_a_second)).to_fixed(1)} s" }
+
+pub view Recorder() {
+  live is_on = desk.mode is :waiting | :recording
+
+  <section class="recorder" class.on={@is_on} aria-label="Recording">
+    <button on.click={if @is_on { recorder.stop() } else { recorder.record() }}>
+      <Icon name={if @is_on { icons.square } else { icons.circle }}/>
+      if @is_on { "Stop" } else { "Record" }
+    </button>
+    if @is_on {
+      used = if desk.mode == :recording { desk.deck.elapsed } else { 0 }
+      <p role="timer">"{seconds(used)} of {longest_take / ticks_a_second}"</p>
+    }
+    <p role="status">
+      match desk.mode {
+        :waiting => "Waiting for a twang"
+        :recording => "Recording"
+        else => if recorder.outcome is some(outcome) { {describe(outcome)} }
+      }
+    </p>
+  </section>
+}
+
+// It says nothing once it's no longer true.
+fn describe(outcome: Outcome) -> Text {
+  match outcome {
+    :blank => "There was no twang, so nothing was kept."
+    :no_room if shelf.room > 0 => ""
+    :no_room => "The shelf is full, since it holds {capacity} takes. Delete one to make room."
+    :shelved(id) => {
+      kept = shelf.find(id) else return ""
+      if shelf.has_failed { storage_warning } else { "“{kept.name}” is on the shelf below." }
+    }
+  }
+}
+
+pub view Shelf() {
+  <section class="shelf" aria-label="The shelf">
+    <h2>"The shelf"</h2>
+    if shelf.has_failed { <p class="alert warning">{storage_warning}</p> }
+    if not shelf.takes.is_empty() {
+      <ul>
+        for kept in shelf.takes key kept.id {
+          <li class="card"><Summary item={kept}/></li>
+        }
+      </ul>
+    } else if not shelf.is_loading {
+      <p class="muted">"No takes yet. Press Record, twang the strip, and press Stop."</p>
+    }
+  </section>
+}
+
+view Summary(item: Take) {
+  <div class="summary">
+    <h3 dir="auto">{item.name}</h3>
+    <p class="facts">
+      <span>{seconds(item.tape.ticks)}</span>" · "<span>{item.slaps.with_noun("slap", "slaps")}</span>
+    </p>
+  </div>
+}
