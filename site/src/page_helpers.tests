@@ -1,4 +1,4 @@
-import test_tabs { BrowserTab, css, open_blank_tab, wait }
+import test_tabs { BrowserTab, becomes_true, css, open_blank_tab, wait }
 import ./rules/shape { Point }
 
 pub const scene = css(".scene")
@@ -49,6 +49,12 @@ pub fn record_twang(tab: BrowserTab, time: Duration) {
 
 // Each take on the shelf, as in "Take 1 3.9 s · 148 slaps".
 pub fn shelf_shown(tab: BrowserTab) -> List<Text> { tab.texts(css(".shelf .summary")) }
+
+// Waits for the take that's playing to end.
+pub fn play_out(tab: BrowserTab) {
+  settle_slowly()
+  expect becomes_true(31s, () => tab.count(css("progress")) == 0)
+}
 
 pub fn names_shown(tab: BrowserTab) -> List<Text> { tab.texts(css(".shelf h3")) }
 

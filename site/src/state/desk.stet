@@ -10,6 +10,7 @@ import ../rules/instrument { Instrument, Look }
 import ../rules/motion { Motion, ticks_a_second }
 import ../rules/setup { Setup }
 import ../rules/shape { Bend }
+import ../rules/tape { Tape }
 
 const firm_pull = Bend { half: :down, amount: 0.9 }
 
@@ -17,7 +18,7 @@ const firm_pull = Bend { half: :down, amount: 0.9 }
 // that, the twang goes on in silence until it takes some again.
 const longest_stall = 0.4
 
-// What the player has asked for. A swinging strip takes a moment to glide there.
+// What the player or a take has asked for. A swinging strip takes a moment to glide there.
 pub var arranged = Setup {}
 
 pub var strip = Motion(Setup {})
@@ -46,6 +47,10 @@ pub live has_swooped = @slid_in > 20.0
 
 // What the deck will be doing once it has had its commands, which the buttons show at once.
 pub live mode = @deck.mode_after(@commands)
+
+// How far a recording or a take has got.
+pub live elapsed =
+  if @deck.is_running() and @commands.all(command => command is :order(_)) { @deck.elapsed } else { 0 }
 
 live is_busy = is_moving() or not @commands.is_empty()
 
@@ -95,6 +100,11 @@ pub fn flick() {
 
 pub fn record() { @commands.push(:record) }
 pub fn stop() { @commands.push(:stop) }
+
+pub fn play(tape: Tape) {
+  @arranged = tape.setup
+  @commands.push(:play(tape))
+}
 
 // The strip moves on the audio thread whenever there's sound, and the page only watches. So the
 // count that's shown comes from the very ticks that were heard.
@@ -241,6 +251,12 @@ fn report(seen: Motion, obeyed: Size) {
   @commands.remove_range(0, obeyed)
   if moved.twangs != seen.twangs { @performances += 1 }
   show(moved)
+
+  // The controls follow a take, unless they're ahead of the strip.
+  if not @commands.any(command => command is :order(:arrange(_)) | :play(_)) {
+    @arranged = moved.arranged()
+  }
+
   for recording in @deck.collect() { recorder.finish(recording) }
 }
 

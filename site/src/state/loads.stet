@@ -43,3 +43,11 @@ pub fn weigh_putty(grams: F64) {
   @lump.grams = within(grams, lightest_putty, heaviest_putty)
   set_on(:putty, true)
 }
+
+// A take moves the loads too.
+task follow_desk {
+  restart on desk.arranged.putty, desk.arranged.coin
+
+  if desk.arranged.putty is some(putty) { @lump = putty }
+  if desk.arranged.coin is some(place) { @coin_place = place }
+}

@@ -3,10 +3,14 @@ import ./desk
 import ./performer
 import ./shelf { Outcome }
 import ../rules/deck { Recording }
+import ../rules/take { Id, Take }
 import ../rules/tape { longest_take }
 
 // What came of the latest recording.
 pub var outcome: Outcome? = none
+
+var last_played: Id? = none
+pub live playing = if desk.mode == :playing { @last_played } else { none }
 
 pub action record() {
   skip if running
@@ -22,6 +26,12 @@ pub action record() {
   @outcome = none
   performer.stop()
   desk.record()
+}
+
+pub fn play(item: Take) {
+  performer.stop()
+  @last_played = item.id
+  desk.play(item.tape)
 }
 
 pub fn stop() {

@@ -11,8 +11,12 @@ h2 { font-size: 1.1rem }
 
 .shelf { grid-area: shelf; display: grid; gap: 8px }
 ul { display: grid; grid-template-columns: repeat(auto-fill, minmax(min(100%, 380px), 1fr)); gap: 12px; padding: 0; list-style: none }
-.card { display: grid; align-content: space-between; gap: 8px; margin: 0; padding: 12px 16px; border-radius: 14px }
+.card { position: relative; overflow: hidden; display: grid; align-content: space-between; gap: 8px; margin: 0; padding: 12px 16px; border-radius: 14px }
 
 .summary { display: flex; align-items: baseline; justify-content: space-between; gap: 12px }
 h3 { min-width: 0; font-size: 1rem; white-space: pre-wrap; overflow-wrap: anywhere }
 .facts { flex: none; color: var(--muted-foreground); font-variant-numeric: tabular-nums }
+
+.buttons { display: flex; flex-wrap: wrap; gap: 6px }
+.play { min-width: 7.75em; background: var(--primary); color: var(--primary-foreground) }
+progress { position: absolute; inset: auto 0 0; width: 100%; height: 4px; border-radius: 0 }

@@ -22,8 +22,7 @@ pub view Recorder() {
       if @is_on { "Stop" } else { "Record" }
     </button>
     if @is_on {
-      used = if desk.mode == :recording { desk.deck.elapsed } else { 0 }
-      <p role="timer">"{seconds(used)} of {longest_take / ticks_a_second}"</p>
+      <p role="timer">"{seconds(desk.elapsed)} of {longest_take / ticks_a_second}"</p>
     }
     <p role="status">
       match desk.mode {
@@ -55,7 +54,10 @@ pub view Shelf() {
     if not shelf.takes.is_empty() {
       <ul>
         for kept in shelf.takes key kept.id {
-          <li class="card"><Summary item={kept}/></li>
+          <li class="card">
+            <Summary item={kept}/>
+            <div class="buttons"><PlayButton item={kept}/></div>
+          </li>
         }
       </ul>
     } else if not shelf.is_loading {
@@ -64,10 +66,23 @@ pub view Shelf() {
   </section>
 }
 
+view PlayButton(item: Take) {
+  live is_playing = recorder.playing == item.id
+
+  <button class="play" on.click={if @is_playing { recorder.stop() } else { recorder.play(item) }}>
+    <Icon name={if @is_playing { icons.square } else { icons.play }}/>
+    if @is_playing { "Stop" } else { "Play take" }
+  </button>
+  if @is_playing {
+    <progress aria-label="How far it has got" max={item.tape.ticks} value={desk.elapsed}></progress>
+  }
+}
+
 view Summary(item: Take) {
   <div class="summary">
     <h3 dir="auto">{item.name}</h3>
     <p class="facts">
+      if recorder.playing == item.id { "{seconds(desk.elapsed)} of " }
       <span>{seconds(item.tape.ticks)}</span>" · "<span>{item.slaps.with_noun("slap", "slaps")}</span>
     </p>
   </div>
