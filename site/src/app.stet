@@ -1,4 +1,5 @@
 import icons { Icon }
+import widgets/dialog
 import ./rules/instrument { Instrument }
 import ./rules/resonator { Resonator }
 import ./rules/tricks { Trick }
@@ -47,6 +48,7 @@ view Page() {
     <SlowMotion/>
     <Controls/>
     <Shelf/>
+    <dialog.ConfirmDialog/>
   </main>
 }
 

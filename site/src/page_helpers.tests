@@ -1,4 +1,4 @@
-import test_tabs { BrowserTab, becomes_true, css, open_blank_tab, wait }
+import test_tabs { BrowserTab, becomes_true, css, in_row, open_blank_tab, wait }
 import ./rules/shape { Point }
 
 pub const scene = css(".scene")
@@ -54,6 +54,19 @@ pub fn shelf_shown(tab: BrowserTab) -> List<Text> { tab.texts(css(".shelf .summa
 pub fn play_out(tab: BrowserTab) {
   settle_slowly()
   expect becomes_true(31s, () => tab.count(css("progress")) == 0)
+}
+
+pub fn rename_take(tab: BrowserTab, from: Str, to: Str) {
+  tab.click(in_row(from, "Rename"))
+  tab.type("Name", to)
+  tab.press("enter")
+  settle_slowly()
+}
+
+pub fn delete_take(tab: BrowserTab, name: Str) {
+  tab.click(in_row(name, "Delete"))
+  tab.click(css("dialog button", text: "Delete"))
+  settle_slowly()
 }
 
 pub fn names_shown(tab: BrowserTab) -> List<Text> { tab.texts(css(".shelf h3")) }

@@ -1,4 +1,5 @@
 // A finished recording, with its name and its count of slaps.
+import unicode
 import ./deck { Deck }
 import ./motion { Motion }
 import ./tape { Elapsed, Tape }
@@ -6,6 +7,11 @@ import ./tape { Elapsed, Tape }
 pub const longest_name = 40
 
 pub type Name = Text where 1 <= it.char_count() <= longest_name
+
+pub fn name_from(typed: Str) -> Name? { Name.of(unicode.trim(typed)) }
+
+expect name_from(" \u{a0}Boing ") == "Boing" and name_from(" \u{a0}") is none
+expect name_from("ë".repeat(40)) is not none and name_from("e".repeat(41)) is none
 
 // It's drawn at random, and stays with a take wherever that's sent and whatever it's called.
 pub const id_count = 1 << 52

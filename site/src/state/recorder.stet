@@ -48,3 +48,10 @@ pub fn finish(recording: Recording) {
     }
   }
 }
+
+// A take that has been deleted, in any tab, has no Stop left.
+task stop_with_its_row {
+  run while @playing is some(id) and shelf.find(id) is none
+
+  desk.stop()
+}

@@ -1,8 +1,9 @@
 // The takes that have been kept. Each is stored by itself, so that one tab can't undo another's.
 import clock { random_id }
 import storage
+import widgets/dialog
 import ../rules/shelving { Shelved, capacity, free_number, newest_first, next_turn }
-import ../rules/take { Id, Take, id_count }
+import ../rules/take { Id, Name, Take, id_count }
 import ../rules/tape { Tape }
 
 // What came of trying to add a take.
@@ -26,4 +27,16 @@ pub fn add_recording(tape: Tape) -> Outcome {
 fn add(item: Take) -> Outcome {
   @stored.set("{item.id}", Shelved { item, turn: next_turn(@stored.all.values()) })
   :shelved(item.id)
+}
+
+pub fn rename(id: Id, name: Name) {
+  @stored.change("{id}", shelved => shelved.item.name = copy name)
+}
+
+pub action ask_to_delete(item: Take) {
+  skip if running
+
+  if await dialog.confirm("Delete “{item.name}”?", accept: "Delete", is_destructive: true) {
+    @stored.remove("{item.id}")
+  }
 }

@@ -9,7 +9,7 @@ h2 { font-size: 1.1rem }
 [role="timer"] { flex: none; font-weight: 600; font-variant-numeric: tabular-nums }
 [role="status"] { min-width: 0; color: var(--muted-foreground); overflow-wrap: anywhere }
 
-.shelf { grid-area: shelf; display: grid; gap: 8px }
+.shelf { grid-area: shelf; display: grid; gap: 8px; outline: none }
 ul { display: grid; grid-template-columns: repeat(auto-fill, minmax(min(100%, 380px), 1fr)); gap: 12px; padding: 0; list-style: none }
 .card { position: relative; overflow: hidden; display: grid; align-content: space-between; gap: 8px; margin: 0; padding: 12px 16px; border-radius: 14px }
 

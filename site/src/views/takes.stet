@@ -1,8 +1,9 @@
 // Recording a take, and the shelf that it goes on.
 import icons { Icon }
+import widgets/dialog
 import ../rules/motion { ticks_a_second }
 import ../rules/shelving { capacity }
-import ../rules/take { Take }
+import ../rules/take { Take, longest_name, name_from }
 import ../rules/tape { longest_take }
 import ../state/desk
 import ../state/recorder
@@ -48,22 +49,57 @@ fn describe(outcome: Outcome) -> Text {
 }
 
 pub view Shelf() {
-  <section class="shelf" aria-label="The shelf">
+  <section class="shelf" aria-label="The shelf" tabindex="-1">
     <h2>"The shelf"</h2>
     if shelf.has_failed { <p class="alert warning">{storage_warning}</p> }
     if not shelf.takes.is_empty() {
       <ul>
         for kept in shelf.takes key kept.id {
-          <li class="card">
-            <Summary item={kept}/>
-            <div class="buttons"><PlayButton item={kept}/></div>
-          </li>
+          <Shelved item={kept}/>
         }
       </ul>
     } else if not shelf.is_loading {
       <p class="muted">"No takes yet. Press Record, twang the strip, and press Stop."</p>
     }
   </section>
+}
+
+view Shelved(item: Take) {
+  var is_renaming = false
+
+  <li class="card" aria-label={item.name}>
+    <Summary item={item}/>
+    <div class="buttons">
+      <PlayButton item={item}/>
+      <button class="ghost" on.click={@is_renaming = true}>"Rename"</button>
+      <button class="ghost" on.click={shelf.ask_to_delete(item)}>"Delete"</button>
+    </div>
+    if @is_renaming { <Rename item={item} on.close={@is_renaming = false}/> }
+  </li>
+}
+
+view Rename(item: Take, on.close) {
+  var typed: Text = item.name
+  live name = name_from(@typed)
+
+  fn save() {
+    shelf.rename(item.id, @name else return)
+    on.close()
+  }
+
+  <dialog.Dialog aria-label="Rename the take" on.close={on.close()}>
+    <form on.submit={save()}>
+      <label>
+        "Name"
+        <input aria-label="Name" autocomplete="off" aria-invalid={@name is none} value={edit @typed}/>
+        <small class.danger={@name is none}>"A name has 1 to {longest_name} characters."</small>
+      </label>
+      <footer>
+        <button type="button" on.click={on.close()}>"Cancel"</button>
+        <button class="primary" disabled={@name is none}>"Save"</button>
+      </footer>
+    </form>
+  </dialog.Dialog>
 }
 
 view PlayButton(item: Take) {
