@@ -31,9 +31,9 @@ main {
 
 main > header {
   grid-area: header;
-  display: flex;
+  display: grid;
+  grid-template-columns: minmax(0, 1fr) auto;
   align-items: center;
-  justify-content: space-between;
   gap: 12px;
 }
 
@@ -73,7 +73,7 @@ hgroup p { color: var(--muted-foreground) }
 
 .tricks { grid-area: tricks; display: flex; flex-wrap: wrap; align-items: center; gap: 8px }
 .tricks h2 { margin: 0 4px 0 0; font-size: 1.1rem }
-.tricks button, main > header button { border: 1px solid var(--border); border-radius: 99px; background: var(--card) }
+.tricks button, main > header > button { border: 1px solid var(--border); border-radius: 99px; background: var(--card) }
 .tricks button[aria-pressed="true"] { background: var(--primary); color: var(--primary-foreground) }
 
 .keys { margin-left: auto; color: var(--muted-foreground); font-size: 0.8125rem }

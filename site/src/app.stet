@@ -1,5 +1,6 @@
 import icons { Icon }
 import widgets/dialog
+import widgets/toasts
 import ./rules/instrument { Instrument }
 import ./rules/resonator { Resonator }
 import ./rules/tricks { Trick }
@@ -12,7 +13,7 @@ import ./views/controls { Controls }
 import ./views/readouts { Readouts }
 import ./views/scene { Scene }
 import ./views/slow_motion { SlowMotion }
-import ./views/takes { Recorder, Shelf }
+import ./views/takes { Recorder, Sent, Shelf }
 
 // Nothing on the page can sound a slap or a clink except the code that counts them, and nothing but
 // a slap or a clink can set anything ringing.
@@ -37,6 +38,7 @@ view Page() {
         <p>"Twang it, then slide it in while it's still buzzing."</p>
       </hgroup>
       <SoundSwitch/>
+      <Sent/>
     </header>
     <section class="board" aria-label="The desk">
       <Scene/>
@@ -49,6 +51,7 @@ view Page() {
     <Controls/>
     <Shelf/>
     <dialog.ConfirmDialog/>
+    <toasts.ToastList/>
   </main>
 }
 

@@ -2,6 +2,7 @@
 // it replays the twang from the start, and skips nothing.
 import ./desk
 import ./frames { each_frame }
+import ./sharing
 import ../rules/film { phase_of }
 import ../rules/motion { ticks_a_second }
 import ../rules/pitch { pitch }
@@ -11,7 +12,9 @@ const shown_hertz = 0.8
 
 // The tick of the film that's showing. It moves by a fraction of a tick when the pitch is high.
 var playhead = 0.0
-pub var is_paused = prefers_stillness()
+
+// A page that's opened by a link keeps still until it's played.
+pub var is_paused = prefers_stillness() or sharing.sent is not none
 
 pub live is_live = desk.strip.state == :swinging and not @is_paused
 pub live moment = @playhead.to_int_clamped(0, desk.film.ticks)

@@ -1,6 +1,7 @@
 // The buttons of the tape deck.
 import ./desk
 import ./performer
+import ./sharing
 import ./shelf { Outcome }
 import ../rules/deck { Recording }
 import ../rules/take { Id, Take }
@@ -9,7 +10,10 @@ import ../rules/tape { longest_take }
 // What came of the latest recording.
 pub var outcome: Outcome? = none
 
-var last_played: Id? = none
+// Where a take is listed. One that has been sent and kept is in both places.
+pub type Row = shelved(Id) | sent(Id)
+
+var last_played: Row? = none
 pub live playing = if desk.mode == :playing { @last_played } else { none }
 
 pub action record() {
@@ -28,9 +32,9 @@ pub action record() {
   desk.record()
 }
 
-pub fn play(item: Take) {
+pub fn play(item: Take, row: Row) {
   performer.stop()
-  @last_played = item.id
+  @last_played = row
   desk.play(item.tape)
 }
 
@@ -49,9 +53,16 @@ pub fn finish(recording: Recording) {
   }
 }
 
-// A take that has been deleted, in any tab, has no Stop left.
+fn is_listed(row: Row) -> Bool {
+  match row {
+    :shelved(id) => shelf.find(id) is not none
+    :sent(id) => sharing.sent?.id == id
+  }
+}
+
+// A take has no Stop left once it's been deleted, in any tab, or its link has left the address.
 task stop_with_its_row {
-  run while @playing is some(id) and shelf.find(id) is none
+  run while @playing is some(row) and not is_listed(row)
 
   desk.stop()
 }

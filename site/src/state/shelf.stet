@@ -7,7 +7,7 @@ import ../rules/take { Id, Name, Take, id_count }
 import ../rules/tape { Tape }
 
 // What came of trying to add a take.
-pub type Outcome = blank | no_room | shelved(Id)
+pub type Outcome = blank | no_room | shelved(Id) | already_shelved(Id)
 
 live stored = storage.records<Shelved>("takes", shows_notice: false)
 
@@ -22,6 +22,11 @@ pub fn find(id: Id) -> Take? { @takes.first_where(kept => kept.id == id) }
 pub fn add_recording(tape: Tape) -> Outcome {
   number = free_number(@takes.map(kept => kept.name))
   add(Take(random_id(id_count), "Take {number}", tape))
+}
+
+pub fn keep(item: Take) -> Outcome {
+  if find(item.id) is not none { return :already_shelved(item.id) }
+  if @room <= 0 { :no_room } else { add(item) }
 }
 
 fn add(item: Take) -> Outcome {

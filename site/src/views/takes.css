@@ -17,6 +17,10 @@ ul { display: grid; grid-template-columns: repeat(auto-fill, minmax(min(100%, 38
 h3 { min-width: 0; font-size: 1rem; white-space: pre-wrap; overflow-wrap: anywhere }
 .facts { flex: none; color: var(--muted-foreground); font-variant-numeric: tabular-nums }
 
-.buttons { display: flex; flex-wrap: wrap; gap: 6px }
+.buttons { display: flex; flex-wrap: wrap; align-items: center; gap: 6px }
 .play { min-width: 7.75em; background: var(--primary); color: var(--primary-foreground) }
 progress { position: absolute; inset: auto 0 0; width: 100%; height: 4px; border-radius: 0 }
+
+.sent { grid-column: 1 / -1 }
+.sent.card { display: flex; flex-wrap: wrap; align-items: center; gap: 6px 16px; padding-block: 10px; border-color: var(--primary) }
+.sent .summary { flex: 1 1 12em; min-width: 0; justify-content: start }

@@ -1,4 +1,4 @@
-// Recording a take, and the shelf that it goes on.
+// Recording a take, the shelf that it goes on, and a take that has been sent.
 import icons { Icon }
 import widgets/dialog
 import ../rules/motion { ticks_a_second }
@@ -6,7 +6,8 @@ import ../rules/shelving { capacity }
 import ../rules/take { Take, longest_name, name_from }
 import ../rules/tape { longest_take }
 import ../state/desk
-import ../state/recorder
+import ../state/recorder { Row }
+import ../state/sharing
 import ../state/shelf { Outcome }
 
 const storage_warning = "This browser won't store the latest changes to the shelf. "
@@ -41,10 +42,27 @@ fn describe(outcome: Outcome) -> Text {
     :blank => "There was no twang, so nothing was kept."
     :no_room if shelf.room > 0 => ""
     :no_room => "The shelf is full, since it holds {capacity} takes. Delete one to make room."
-    :shelved(id) => {
-      kept = shelf.find(id) else return ""
-      if shelf.has_failed { storage_warning } else { "“{kept.name}” is on the shelf below." }
-    }
+    :shelved(_) | :already_shelved(_) if shelf.has_failed => storage_warning
+    :shelved(id) => "“{shelf.find(id)?.name else return ""}” is on the shelf below."
+    :already_shelved(id) => "It's already on the shelf, as “{shelf.find(id)?.name else return ""}”."
+  }
+}
+
+pub view Sent() {
+  if sharing.sent is some(item) {
+    <section class="sent card" aria-label="Sent to you">
+      <h2>"Sent to you"</h2>
+      <Summary item={item} row={:sent(item.id)}/>
+      <div class="buttons">
+        <PlayButton item={item} row={:sent(item.id)}/>
+        <button on.click={sharing.keep(item)}>"Keep"</button>
+        <p role="status">if sharing.outcome is some(outcome) { {describe(outcome)} }</p>
+      </div>
+    </section>
+  } else if sharing.is_damaged {
+    <p class="sent alert warning" role="alert">
+      "This link is damaged, so its take can't be played. Ask for it to be sent again."
+    </p>
   }
 }
 
@@ -61,16 +79,30 @@ pub view Shelf() {
     } else if not shelf.is_loading {
       <p class="muted">"No takes yet. Press Record, twang the strip, and press Stop."</p>
     }
+    if sharing.uncopied is some(address) { <Uncopied address={address}/> }
   </section>
+}
+
+view Uncopied(address: Str) {
+  <dialog.Dialog aria-label="The link" on.close={sharing.hide_link()}>
+    <form on.submit={sharing.hide_link()}>
+      <label>
+        "This browser wouldn't copy the link. Select all of it, and copy it by hand."
+        <input aria-label="Link" readonly value={address}/>
+      </label>
+      <footer><button>"Close"</button></footer>
+    </form>
+  </dialog.Dialog>
 }
 
 view Shelved(item: Take) {
   var is_renaming = false
 
   <li class="card" aria-label={item.name}>
-    <Summary item={item}/>
+    <Summary item={item} row={:shelved(item.id)}/>
     <div class="buttons">
-      <PlayButton item={item}/>
+      <PlayButton item={item} row={:shelved(item.id)}/>
+      <button on.click={sharing.copy_link(item)}>"Copy link"</button>
       <button class="ghost" on.click={@is_renaming = true}>"Rename"</button>
       <button class="ghost" on.click={shelf.ask_to_delete(item)}>"Delete"</button>
     </div>
@@ -102,10 +134,10 @@ view Rename(item: Take, on.close) {
   </dialog.Dialog>
 }
 
-view PlayButton(item: Take) {
-  live is_playing = recorder.playing == item.id
+view PlayButton(item: Take, row: Row) {
+  live is_playing = recorder.playing == row
 
-  <button class="play" on.click={if @is_playing { recorder.stop() } else { recorder.play(item) }}>
+  <button class="play" on.click={if @is_playing { recorder.stop() } else { recorder.play(item, row) }}>
     <Icon name={if @is_playing { icons.square } else { icons.play }}/>
     if @is_playing { "Stop" } else { "Play take" }
   </button>
@@ -114,11 +146,11 @@ view PlayButton(item: Take) {
   }
 }
 
-view Summary(item: Take) {
+view Summary(item: Take, row: Row) {
   <div class="summary">
     <h3 dir="auto">{item.name}</h3>
     <p class="facts">
-      if recorder.playing == item.id { "{seconds(desk.elapsed)} of " }
+      if recorder.playing == row { "{seconds(desk.elapsed)} of " }
       <span>{seconds(item.tape.ticks)}</span>" · "<span>{item.slaps.with_noun("slap", "slaps")}</span>
     </p>
   </div>
