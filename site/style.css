@@ -76,6 +76,9 @@ hgroup p { color: var(--muted-foreground) }
 .tricks button, main > header > button { border: 1px solid var(--border); border-radius: 99px; background: var(--card) }
 .tricks button[aria-pressed="true"] { background: var(--primary); color: var(--primary-foreground) }
 
+/* At the bottom, a toast would cover the shelf's buttons. */
+.toasts { --toasts-inset: 1rem 1rem auto auto }
+
 .keys { margin-left: auto; color: var(--muted-foreground); font-size: 0.8125rem }
 .keys kbd { margin-left: 3px }
 @media (hover: none) { .keys { display: none } }
@@ -83,6 +86,11 @@ hgroup p { color: var(--muted-foreground) }
 @media (max-width: 900px) {
   main { grid-template: "header" "board" "recorder" "tricks" "camera" "controls" "shelf" / minmax(0, 1fr); padding: 12px 10px 20px }
   .keys { display: none }
+}
+
+/* The cards of controls have the three rows that aren't named. */
+@media (max-width: 560px) {
+  main { grid-template-areas: "header" "board" "recorder" "things" "tricks" "camera" "." "." "." "shelf" }
 }
 
 @media (max-width: 520px) {

@@ -6,7 +6,12 @@
 }
 
 @media (max-width: 1080px) { .controls { grid-template-columns: repeat(2, minmax(0, 1fr)) } }
-@media (max-width: 560px) { .controls { grid-template-columns: minmax(0, 1fr) } }
+
+/* On a phone, the choice of strip leaves the other cards, to be in view with the desk. */
+@media (max-width: 560px) {
+  .controls { display: contents }
+  .things { grid-area: things }
+}
 
 .card { display: grid; align-content: start; gap: 8px; padding: 14px 16px; border-radius: 14px }
 h2 { font-size: 1.1rem; line-height: 24px }

@@ -28,7 +28,7 @@ pub view Controls() {
 }
 
 view Things() {
-  <section class="card" aria-label="What to twang">
+  <section class="card things" aria-label="What to twang">
     <h2>"What to twang"</h2>
     <div class="choices">
       for strip in Strip.all {

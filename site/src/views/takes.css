@@ -18,9 +18,17 @@ h3 { min-width: 0; font-size: 1rem; white-space: pre-wrap; overflow-wrap: anywhe
 .facts { flex: none; color: var(--muted-foreground); font-variant-numeric: tabular-nums }
 
 .buttons { display: flex; flex-wrap: wrap; align-items: center; gap: 6px }
-.play { min-width: 7.75em; background: var(--primary); color: var(--primary-foreground) }
+.buttons button { padding-inline: 0.65em }
+.ghost { margin-inline: -3px }
+.play { min-width: 7.1em; background: var(--primary); color: var(--primary-foreground) }
 progress { position: absolute; inset: auto 0 0; width: 100%; height: 4px; border-radius: 0 }
 
 .sent { grid-column: 1 / -1 }
-.sent.card { display: flex; flex-wrap: wrap; align-items: center; gap: 6px 16px; padding-block: 10px; border-color: var(--primary) }
-.sent .summary { flex: 1 1 12em; min-width: 0; justify-content: start }
+.sent.card { grid-template-columns: auto minmax(0, 1fr) auto; align-items: center; gap: 0 16px; padding-block: 10px; border-color: var(--primary) }
+.sent .summary { justify-content: start }
+.sent [role="status"] { grid-column: 1 / -1 }
+
+@media (max-width: 700px) {
+  .sent.card { grid-template-columns: minmax(0, 1fr) auto; column-gap: 8px }
+  .sent .summary { grid-area: 2 / 1 / auto / -1; justify-content: space-between; margin-top: 6px }
+}

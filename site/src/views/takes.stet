@@ -56,8 +56,8 @@ pub view Sent() {
       <div class="buttons">
         <PlayButton item={item} row={:sent(item.id)}/>
         <button on.click={sharing.keep(item)}>"Keep"</button>
-        <p role="status">if sharing.outcome is some(outcome) { {describe(outcome)} }</p>
       </div>
+      <p role="status">if sharing.outcome is some(outcome) { {describe(outcome)} }</p>
     </section>
   } else if sharing.is_damaged {
     <p class="sent alert warning" role="alert">
