@@ -150,7 +150,7 @@ export async function expectMatch(page, button, what) {
 
 export const isSounding = `heard.slice(-4800).some(sample => Math.abs(sample) > 0.02)`
 
-// Starts Chromium, and gives `play` a function that opens the page in a new tab.
+// Starts Chromium, with an empty shelf, and gives `play` a function that opens the page in a new tab.
 export async function inChromium(play) {
   const server = await serveSite()
   const url = `http://127.0.0.1:${server.address().port}/`
@@ -164,7 +164,7 @@ export async function inChromium(play) {
   const send = connectTo(chromium)
   const deadline = setTimeout(() => { chromium.kill(); throw new Error("The page got stuck.") }, 180_000)
   try {
-    await play((prepare = tapSpeakers) => openPage(send, url, prepare))
+    await play((prepare = tapSpeakers, fragment = "") => openPage(send, url + fragment, prepare))
   } finally {
     send("Browser.close")
     await once(chromium, "exit")

@@ -1,0 +1,79 @@
+#!/usr/bin/env node
+// Breaks the sound off in Chromium while a take is being recorded or played. The deck then passes
+// from the audio thread to the page, and back again.
+import assert from "node:assert/strict"
+import { setTimeout as sleep } from "node:timers/promises"
+import { figure, inChromium } from "./chromium.mjs"
+import { breaks, freeze } from "./interruptions.mjs"
+import { listed, listenTo, playTake } from "./shelf.mjs"
+
+async function breakOff(page, name) {
+  await breaks[name].begin(page, page)
+  await sleep(700)
+  await breaks[name].end(page)
+}
+
+// It has a twang, a pause from about 0.6 s, and a second twang on another ruler from about 1.6 s.
+async function recordAcrossBreak(page) {
+  const { added } = await listenTo(page, async () => {
+    await page.click("Record")
+    await page.click("Twang")
+    await sleep(600)
+    await page.click("Wooden ruler")
+    await breakOff(page, "the switch")
+    await sleep(200)
+    await page.click("Twang")
+    await sleep(1800)
+    await page.click("Stop")
+  })
+  assert.equal(await listed(page), added, "a take that was recorded across a break")
+  return { slaps: added, lastTwang: await figure(page, ".slaps .figure") }
+}
+
+// The sound comes back within the take, so its end is heard.
+async function checkBreak(page, take, name) {
+  const { blows, added } = await playTake(page, async () => {
+    await sleep(600)
+    await breakOff(page, name)
+  })
+  const what = `A take with ${name}: ${blows.length} heard, ${added} counted`
+  assert.deepEqual([added, await figure(page, ".slaps .figure")], [take.slaps, take.lastTwang], what)
+  assert(take.slaps - take.lastTwang < blows.length && blows.length <= added, what)
+  console.log(`${what}.`)
+}
+
+// The audio thread gets into the second twang, while the page's last look is of the first.
+async function fallBehind(page, other) {
+  await other.show()
+  await sleep(3000)
+  await freeze(page)
+  await page.show()
+  await sleep(1300)
+  await page.read("speakers.resume().then(thaw)")
+}
+
+async function checkFrozen(page, other, take) {
+  const { blows, added } = await playTake(page, () => fallBehind(page, other))
+  const what = `A take with a freeze: ${blows.length} heard, ${added} counted`
+  assert.deepEqual([added, await figure(page, ".slaps .figure")], [take.slaps, take.lastTwang], what)
+  assert(blows.length <= added, what)
+  console.log(`${what}.`)
+}
+
+// The player's twang gets the number that the take's second one had on the audio thread.
+async function checkCutShortWhileBehind(page, other) {
+  const { blows, added } = await playTake(page, async () => {
+    await fallBehind(page, other)
+    await page.click("Twang")
+  })
+  assert.equal(added, blows.length, "a frozen take that's cut short still counts what was heard")
+  assert.equal(await figure(page, ".slaps .figure"), 148)
+}
+
+await inChromium(async open => {
+  const [other, page] = [await open(), await open()]
+  const take = await recordAcrossBreak(page)
+  for (const name of Object.keys(breaks)) await checkBreak(page, take, name)
+  await checkFrozen(page, other, take)
+  await checkCutShortWhileBehind(page, other)
+})
