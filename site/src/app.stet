@@ -8,6 +8,7 @@ import ./rules/voice { Voice }
 import ./state/desk
 import ./state/keyboard
 import ./state/performer
+import ./state/shelf
 import ./state/speaker
 import ./views/controls { Controls }
 import ./views/readouts { Readouts }
@@ -20,6 +21,9 @@ import ./views/takes { Recorder, Sent, Shelf }
 claim never uses Voice.slap except [Instrument.fill]
 claim never uses Voice.clink except [Instrument.fill]
 claim never uses Resonator.strike except [Voice.slap, Voice.clink]
+
+// A take is only deleted once the player has said yes.
+claim before shelf.delete(_) { dialog.confirm returned true }
 
 view Page() {
   <main

@@ -54,6 +54,29 @@ pub fn Deck.obey(edit self, command: Command, edit strip: Motion) {
     Motion.obey.calls.size == 1
   }
 
+  // The player's order ends a take, and doesn't itself stop a strip that's buzzing.
+  claim if command is :order(_) { @mode != :playing }
+  claim if command is :order(:arrange(wanted))
+      and old strip.state == :swinging
+      and wanted.strip == old strip.setup.strip {
+    strip.state == :swinging and identical(strip.swing, old strip.swing)
+  }
+
+  // A recording gets each order, at its tick, unless the order changed nothing.
+  claim if old @mode == :recording and command is :order(order) and strip != old strip {
+    @mode == :recording
+      and @tape.cues.size == old @tape.cues.size + 1
+      and identical(@tape.cues[..@tape.cues.size - 1], old @tape.cues[..])
+      and @tape.cues.last() is some(cue)
+      and cue.tick == @elapsed
+      and cue.move.as_order((old strip).arranged()) == order
+  }
+
+  // However else it's ended, all of it is handed over.
+  claim if old @mode == :recording and command is not :order(_) {
+    identical(@ended, old @ended + [:made(Tape { ..old @tape, ticks: old @elapsed })])
+  }
+
   match command {
     :order(order) => @pass_on(order, edit strip)
     :record => {
@@ -84,12 +107,17 @@ fn Deck.pass_on(edit self, order: Order, edit strip: Motion) {
 }
 
 fn Deck.play(edit self, tape: Tape, edit strip: Motion) {
-  @stop(edit strip)
-  strip.obey(:arrange(tape.setup))
-  strip.obey(:pull(tape.first_pull))
-  strip.obey(:release)
+  @finish()
+  begin(edit strip, tape.setup, tape.first_pull)
   @start(:playing, tape)
   @do_what_is_due(edit strip)
+}
+
+pub fn begin(edit strip: Motion, setup: Setup, first_pull: Bend) {
+  strip.obey(:hush)
+  strip.obey(:arrange(setup))
+  strip.obey(:pull(first_pull))
+  strip.obey(:release)
 }
 
 fn Deck.start(edit self, mode: Mode, tape: Tape) {
@@ -111,6 +139,12 @@ fn Deck.finish(edit self) {
 pub fn Deck.advance(edit self, edit strip: Motion) -> ignorable Bool {
   claim strip.total_contacts == old strip.total_contacts
   claim if not old @is_running() { identical(strip, old strip) and identical(self, old self) }
+  claim if old @is_running() { @elapsed == old @elapsed + 1 }
+
+  // Only a take that's playing can start a twang's counts again.
+  claim if old @mode != :playing {
+    @mode != :playing and strip.contacts == old strip.contacts and strip.clinks == old strip.clinks
+  }
 
   if not @is_running() { return false }
   cues_done = @next_cue
@@ -131,6 +165,12 @@ pub fn Deck.catch_up(edit self, elapsed: Elapsed) {
 }
 
 fn Deck.do_what_is_due(edit self, edit strip: Motion) {
+  // No cue is early, and none that's due is left for later.
+  claim every i in old @next_cue..@next_cue { @tape.cues[i].tick <= @elapsed }
+  claim if old @mode == :playing and @tape.cues.get(@next_cue) is some(next) {
+    next.tick > @elapsed
+  }
+
   while @mode == :playing and @tape.cues.get(@next_cue) is some(cue) and cue.tick <= @elapsed {
     strip.obey(cue.move.as_order(strip.arranged()))
     @next_cue += 1

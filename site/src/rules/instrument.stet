@@ -82,6 +82,12 @@ pub fn Instrument.fill(edit self, edit block: [F32]) {
 
   @is_awake = true
   for edit sample in block {
+    invariant if old @deck.mode != :playing {
+      @deck.mode != :playing
+        and Voice.slap.calls.size == @motion.contacts - old @motion.contacts
+        and Voice.clink.calls.size == @motion.clinks - old @motion.clinks
+    }
+
     sample = @sound_tick()
     if @deck.advance(edit @motion) { @cued.push(@motion) }
   }

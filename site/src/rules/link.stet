@@ -26,6 +26,13 @@ pub fn read(text: Str) -> Take? {
   Take(parcel.id, parcel.name, parcel.tape)
 }
 
+// Nothing is lost or rounded on the way, however long the tape is.
+pub proof fn reads_back(item: Take) {
+  claim if could_be_typed(item.name) and could_be_played(item.tape) {
+    identical(read(write(item)), some(Take(item.id, item.name, item.tape)))
+  }
+}
+
 // Without a checksum, a changed character would often be just another length or another moment.
 fn seal(take contents: List<u8>) -> Text {
   contents.put_be32(crc.crc32(0, contents))

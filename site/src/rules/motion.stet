@@ -52,6 +52,17 @@ pub type Motion {
 
 pub fn Motion.new(setup: Setup) -> Motion { Motion { setup, goal: setup.overhang } }
 
+// They differ at most in their counts.
+pub spec fn are_alike(one: Motion, other: Motion) -> Bool {
+  identical(one.setup, other.setup)
+    and one.state == other.state
+    and one.half == other.half
+    and identical(one.progress, other.progress)
+    and identical(one.swing, other.swing)
+    and identical(one.coin, other.coin)
+    and identical(one.goal, other.goal)
+}
+
 pub fn Motion.bend(self) -> Bend {
   claim result.half == @half
 

@@ -49,8 +49,11 @@ pub live has_swooped = @slid_in > 20.0
 pub live mode = @deck.mode_after(@commands)
 
 // How far a recording or a take has got.
-pub live elapsed =
-  if @deck.is_running() and @commands.all(command => command is :order(_)) { @deck.elapsed } else { 0 }
+pub live elapsed = if @deck.is_running() and @commands.all(command => command is :order(_)) {
+  @deck.elapsed
+} else {
+  0
+}
 
 live is_busy = is_moving() or not @commands.is_empty()
 

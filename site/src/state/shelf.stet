@@ -25,6 +25,8 @@ pub fn add_recording(tape: Tape) -> Outcome {
 }
 
 pub fn keep(item: Take) -> Outcome {
+  claim before add(_) { last find(item.id) returned none }
+
   if find(item.id) is not none { return :already_shelved(item.id) }
   if @room <= 0 { :no_room } else { add(item) }
 }
@@ -42,6 +44,8 @@ pub action ask_to_delete(item: Take) {
   skip if running
 
   if await dialog.confirm("Delete “{item.name}”?", accept: "Delete", is_destructive: true) {
-    @stored.remove("{item.id}")
+    delete(item.id)
   }
 }
+
+fn delete(id: Id) { @stored.remove("{id}") }

@@ -57,7 +57,9 @@ pub view Sent() {
         <PlayButton item={item} row={:sent(item.id)}/>
         <button on.click={sharing.keep(item)}>"Keep"</button>
       </div>
-      <p role="status">if sharing.outcome is some(outcome) { {describe(outcome)} }</p>
+      <p role="status">
+        if sharing.outcome is some(outcome) { {describe(outcome)} }
+      </p>
     </section>
   } else if sharing.is_damaged {
     <p class="sent alert warning" role="alert">
@@ -123,7 +125,12 @@ view Rename(item: Take, on.close) {
     <form on.submit={save()}>
       <label>
         "Name"
-        <input aria-label="Name" autocomplete="off" aria-invalid={@name is none} value={edit @typed}/>
+        <input
+          aria-label="Name"
+          autocomplete="off"
+          aria-invalid={@name is none}
+          value={edit @typed}
+        />
         <small class.danger={@name is none}>"A name has 1 to {longest_name} characters."</small>
       </label>
       <footer>
@@ -137,7 +144,10 @@ view Rename(item: Take, on.close) {
 view PlayButton(item: Take, row: Row) {
   live is_playing = recorder.playing == row
 
-  <button class="play" on.click={if @is_playing { recorder.stop() } else { recorder.play(item, row) }}>
+  <button
+    class="play"
+    on.click={if @is_playing { recorder.stop() } else { recorder.play(item, row) }}
+  >
     <Icon name={if @is_playing { icons.square } else { icons.play }}/>
     if @is_playing { "Stop" } else { "Play take" }
   </button>
@@ -151,7 +161,9 @@ view Summary(item: Take, row: Row) {
     <h3 dir="auto">{item.name}</h3>
     <p class="facts">
       if recorder.playing == row { "{seconds(desk.elapsed)} of " }
-      <span>{seconds(item.tape.ticks)}</span>" · "<span>{item.slaps.with_noun("slap", "slaps")}</span>
+      <span>{seconds(item.tape.ticks)}</span>
+      " · "
+      <span>{item.slaps.with_noun("slap", "slaps")}</span>
     </p>
   </div>
 }
