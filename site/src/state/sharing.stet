@@ -23,10 +23,14 @@ pub action keep(item: Take) {
   @outcome = shelf.keep(item)
 }
 
-task forget_last_link {
+// A link can be pasted into a tab that's already open, and scrolled down to the shelf.
+task show_each_link {
   restart on @fragment
 
   @outcome = none
+  if @fragment.is_empty() { return }
+  await next_draw()
+  Window.scroll_into_view("sent")
 }
 
 pub action copy_link(item: Take) {

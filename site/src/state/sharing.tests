@@ -106,6 +106,16 @@ test "a link can be opened in a tab that's already playing another" {
   expect names_shown(tab) == ["Take 1", "Take 1"]
 }
 
+test "a link that's pasted into a tab is brought into view" {
+  set_time_limit(2m)
+  tab = open_slow_desk()
+  tab.resize(each(390, 1280), 600)
+  record_twang(tab, 300ms)
+  tab.visit(link_to(tab, "Take 1"))
+  wait(1s)
+  expect tab.bounding_box(css(".sent")).y >= 0.0
+}
+
 test "Keep refuses while the shelf is full" {
   set_time_limit(3m)
   tab = open_slow_desk(address: short_link("sender"))

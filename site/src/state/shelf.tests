@@ -107,3 +107,25 @@ test "tabs that record, rename and delete at the same moment lose nothing" {
   expect shown.size == 3 and shown[2].starts_with("First ")
   for tab in tabs { expect shelf_shown(tab) == shown }
 }
+
+test "a take goes on playing when another tab renames it, and stops when that deletes it" {
+  (tab, other) = (open_slow_desk(), open_slow_desk())
+  record_twang(tab, 3s)
+  tab.click("Play take")
+  rename_take(other, "Take 1", "Boing")
+  expect tab.is_visible(in_row("Boing", "Stop")) and is_buzzing(tab)
+  delete_take(other, "Boing")
+  expect not is_buzzing(tab)
+}
+
+test "a take that couldn't be stored outlasts another tab's changes, and is stored with the next" {
+  (tab, other) = (open_slow_desk(), open_slow_desk())
+  tab.set_storage_full(true)
+  record_takes(tab, 1)
+  rename_take(tab, "Take 1", "Unstored")
+  tab.set_storage_full(false)
+  record_takes(other, 1)
+  expect names_shown(tab).sorted() == ["Take 1", "Unstored"] and names_shown(other) == ["Take 1"]
+  record_takes(tab, 1)
+  expect names_shown(other).size == 3 and not tab.has_text(css(".shelf"), "won't store")
+}

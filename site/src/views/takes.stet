@@ -50,7 +50,7 @@ fn describe(outcome: Outcome) -> Text {
 
 pub view Sent() {
   if sharing.sent is some(item) {
-    <section class="sent card" aria-label="Sent to you">
+    <section id="sent" class="sent card" aria-label="Sent to you">
       <h2>"Sent to you"</h2>
       <Summary item={item} row={:sent(item.id)}/>
       <div class="buttons">
@@ -62,7 +62,7 @@ pub view Sent() {
       </p>
     </section>
   } else if sharing.is_damaged {
-    <p class="sent alert warning" role="alert">
+    <p id="sent" class="sent alert warning" role="alert">
       "This link is damaged, so its take can't be played. Ask for it to be sent again."
     </p>
   }
