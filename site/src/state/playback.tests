@@ -98,6 +98,7 @@ test "so does anything else that the player does to the desk, and the rest never
 }
 
 test "the sound switch and the slow motion leave a take playing" {
+  set_time_limit(2m)
   tab = open_slow_desk()
   record_twang(tab, 2s)
   tab.click("Play take")

@@ -1,7 +1,7 @@
 import test_tabs { BrowserTab, css, in_row, role, wait }
 import ../page_helpers {
-  delete_take, is_buzzing, names_shown, open_slow_desk, pitch_shown, play_out, record_twang,
-  rename_take, settle_slowly, shelf_shown, slaps_shown, total_shown,
+  delete_take, is_buzzing, names_shown, open_slow_desk, pitch_shown, play_out, press_at,
+  record_twang, rename_take, settle_slowly, shelf_shown, slaps_shown, total_shown,
 }
 
 with test_tabs
@@ -53,6 +53,33 @@ test "a link carries a take and its name to another browser, which keeps it once
   expect shelf_shown(again) == ["{odd_name} 3.9 s · 148 slaps"]
   again.click(play_sent)
   expect again.count("Stop") == 1
+}
+
+test "30 seconds of dragging, with a twang each second, adds the same slaps in another browser" {
+  set_time_limit(5m)
+  tab = open_slow_desk()
+  tab.set_frame_rate(5)
+  tab.click("Record")
+  press_at(tab, -60.0, 30.0)
+  for frame in 0..153 {
+    if frame % 5 == 0 and frame < 150 { tab.press("t") }
+    tab.point_at(css(".scene"), -80.0 + 50.0 * (F64(frame) / 1.5).sin(), 30.0)
+    wait(200ms)
+  }
+
+  tab.pointer_up()
+  slaps = total_shown(tab).words().list()[0]
+  expect shelf_shown(tab) == ["Take 1 30.0 s · {slaps} slaps"]
+
+  // A strip that wasn't dragged would slap about 1,150 times.
+  expect (slaps.replace(",", "").to_int() else 0) > 1500
+  friend = open_slow_desk(address: link_to(tab, "Take 1"), browser: "friend")
+  friend.set_frame_rate(4)
+  expect friend.texts(css(".sent .summary")) == shelf_shown(tab)
+  tab.close()
+  friend.click("Play take")
+  wait(31s)
+  expect total_shown(friend) == "{slaps} in all" and friend.is_visible("Play take")
 }
 
 test "until a button is pressed, nothing moves and nothing is stored" {
