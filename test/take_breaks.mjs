@@ -67,7 +67,10 @@ async function checkCutShortWhileBehind(page, other) {
     await page.click("Twang")
   })
   assert.equal(added, blows.length, "a frozen take that's cut short still counts what was heard")
-  assert.equal(await figure(page, ".slaps .figure"), 148)
+
+  // The click can come before the take's change of ruler, or on a busy machine just after it.
+  const ruler = await page.read(`document.querySelector(".choices [aria-pressed=true]").textContent`)
+  assert.equal(await figure(page, ".slaps .figure"), { "Plastic ruler": 148, "Wooden ruler": 277 }[ruler])
 }
 
 await inChromium(async open => {
