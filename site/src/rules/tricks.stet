@@ -40,21 +40,24 @@ pub fn Trick.overhang_at(self, seconds: F64, setup: Setup) -> F64 {
   }
 }
 
+// A trick leaves the last of the slide, where the buzz turns to a squeak, for the player to find.
+fn shortest_used(setup: Setup) -> F64 { max(30.0, setup.strip.shortest()) }
+
 // From a long overhang at 0 to a short one at 1, in steps that sound even.
 fn pulled_in(setup: Setup, share: F64) -> F64 {
   long = 135.0
-  long * ((setup.strip.shortest() + 5.0) / long).pow(share.clamp(0.0, 1.0))
+  long * ((shortest_used(setup) + 5.0) / long).pow(share.clamp(0.0, 1.0))
 }
 
 // The tune spans an octave, so it's played lower if the strip is too heavy to reach the top.
 fn note_hertz(setup: Setup, index: Int) -> F64 {
-  highest = pitch(setup.slid_to(setup.strip.shortest()))
+  highest = pitch(setup.slid_to(shortest_used(setup)))
   min(usual_keynote, highest / 2.0) * (F64(tune[index].1) / 12.0).exp2()
 }
 
 // Finds the length for a pitch by trial and error, as anyone playing a ruler has to.
 fn overhang_for(setup: Setup, hertz: F64) -> F64 {
-  var short = setup.strip.shortest(), long = setup.strip.longest()
+  var short = shortest_used(setup), long = setup.strip.longest()
   for _ in 0..24 {
     middle = (short + long) / 2.0
     if pitch(setup.slid_to(middle)) > hertz { short = middle } else { long = middle }
@@ -68,5 +71,11 @@ test "the tune is in tune, whatever is twanged and whatever is on it" (setup: Se
   for (beat, semitones) in tune {
     overhang = Trick.tune.overhang_at((F64(beat) + 0.5) * beat_seconds, setup)
     expect (12.0 * (pitch(setup.slid_to(overhang)) / keynote).log2()).is_near(F64(semitones), 0.01)
+  }
+}
+
+test "no trick slides a strip in past 30 mm, wherever it starts" (setup: Setup, moment: u8) {
+  for trick in Trick.all {
+    expect trick.overhang_at(trick.seconds * F64(moment) / 255.0, setup) >= 30.0
   }
 }
