@@ -3,19 +3,22 @@
 // At a high pitch, each slap lands while the last is still ringing. But all of that ringing is in
 // tones below 16 kHz, and only the start of a blow has anything higher. So with those tones notched
 // out, each blow is a short click in silence. test/chromium.mjs finds them in the same way.
-import math { pi }
+import math { pi, tau }
 import ./deck { Command, Deck }
 import ./helpers { full_pull }
 import ./instrument { Instrument }
-import ./motion { Motion, Order }
+import ./motion { Contact, Motion, Order }
+import ./pitch { pitch }
 import ./setup { Hold, Place, Putty, PuttyGrams, Setup, farthest_place, nearest_place_to }
 import ./shape { Bend, Fraction }
 import ./strips { Strip }
 import ./tricks { Trick }
+import ./voice { Voice }
 
 const notches = 15
 
-// How many samples a click goes on for after its blow. The fastest buzz has 32 between its slaps.
+// How many samples a click goes on for after its blow. From 30 mm up, slaps are at least 32 apart.
+// A squeak's clicks run together, so each slap is also left out in turn, to hear if it's missed.
 const click_size = 2 * notches
 
 // The ringing and the hum leave less than this, and the softest slaps mostly have ten times as
@@ -51,10 +54,11 @@ fn blows_heard(samples: [F32]) -> Int {
 }
 
 // An instrument that's being recorded, beside a silent strip that gets the same orders. `slaps` and
-// `clinks` are the samples at which that one's counts went up.
+// `clinks` are the samples at which that one's counts went up, and `voice` is struck at just those.
 data Session {
   instrument: Instrument,
   strip: Motion,
+  voice: Voice = Voice(),
   samples: List<F32> = [],
   slaps: List<Int> = [],
   clinks: List<Int> = [],
@@ -70,16 +74,31 @@ fn Session.obey(edit self, orders: [Order]) {
 }
 
 fn Session.run(edit self, ticks: Size) {
-  for i in 0..ticks {
-    (contacts, clinks) = (@strip.contacts, @strip.clinks)
-    _ = @strip.step()
-    if @strip.contacts > contacts { @slaps.push(@samples.size + i) }
-    if @strip.clinks > clinks { @clinks.push(@samples.size + i) }
-  }
-
   var block = List.filled(ticks, F32(0.0))
   @instrument.fill(edit block)
+  for i, sample in block {
+    (contacts, clinks) = (@strip.contacts, @strip.clinks)
+    impacts = @strip.step()
+    if @strip.contacts > contacts { @slaps.push(@samples.size + i) }
+    if @strip.clinks > clinks { @clinks.push(@samples.size + i) }
+    if impacts.contact is some(contact) { @slap(contact) }
+    if impacts.clink is some(hardness) { @voice.clink(hardness) }
+    expect F32(@voice.next_sample(@strip)) == sample
+  }
+
   @samples.append(block)
+}
+
+// Without this slap, the wave would differ at once.
+fn Session.slap(edit self, contact: Contact) {
+  var spared = copy @voice
+  @voice.slap(@strip.setup, contact)
+  var slapped = copy @voice, difference = 0.0
+  for _ in 0..4 {
+    difference += (slapped.next_sample(@strip) - spared.next_sample(@strip)).abs()
+  }
+
+  expect difference > 0.001
 }
 
 fn Session.run_to_rest(edit self) {
@@ -93,14 +112,16 @@ fn Session.expect_match(self) {
 
   var heard = clicking(@samples)
   silent = (@slaps + @clinks).filter(at => not heard[at..=at + click_size].has(true))
-  expect silent == []
+
+  // Slaps that are three samples apart make a tone of 16 kHz, and the notches leave none of that.
+  expect silent.filter(at => not @slaps.has(at - 3)) == []
 
   for at in @slaps + @clinks { heard[at..=at + click_size].fill(false) }
   first_uncounted = heard.find(true)
   expect first_uncounted is none
 }
 
-test "from the first slap to the faintest, each is heard once, up to the highest pitch" {
+test "from the first slap to the faintest, each is heard once, up to 1,500 Hz" {
   set_time_limit(2m)
   setup = Setup { hold: each(4.0, 60.0), putty: each(none, Putty { place: 12.0, grams: 3.0 }) }
   var session = Session(setup.with_strip(each(Strip.all)).slid_to(each(30.0, 70.0)))
@@ -110,7 +131,53 @@ test "from the first slap to the faintest, each is heard once, up to the highest
   expect blows_heard(session.samples) == session.strip.contacts > 50
 }
 
-test "that holds through every trick, on every strip" {
+test "that holds for a strip that's slid right in, with the finger well back" {
+  setup = Setup { strip: each(Strip.all), hold: each(45.0, 60.0) }
+  var session = Session(setup.slid_to(each(5.0, 9.0, 17.0)))
+  session.obey([:pull(full_pull), :release])
+  session.run_to_rest()
+  session.expect_match()
+  expect blows_heard(session.samples) == session.strip.contacts > 50
+}
+
+test "from the first slap of a squeak to the faintest, each is in the wave once" {
+  strip = each(Strip.plastic_ruler, Strip.wooden_ruler, Strip.hacksaw_blade)
+  var session = Session(Setup { strip, overhang: each(5.0, 8.0), hold: each(4.0, 12.0) })
+  session.obey([:pull(full_pull), :release])
+  session.run_to_rest()
+  session.expect_match()
+  expect session.slaps.size > 500
+}
+
+// How much of one frequency is in a wave.
+fn level(samples: [F32], hertz: F64) -> F64 {
+  var x = 0.0, y = 0.0
+  for i, sample in samples {
+    faded = F64(sample) * (1.0 - (tau * F64(i) / F64(samples.size)).cos())
+    x += faded * (tau * hertz * F64(i) / 48_000.0).cos()
+    y += faded * (tau * hertz * F64(i) / 48_000.0).sin()
+  }
+
+  2.0 * x.hypot(y) / F64(samples.size)
+}
+
+test "a squeak sounds at its pitch, and no lower, for as high as anyone can hear" {
+  strip = each(Strip.plastic_ruler, Strip.wooden_ruler, Strip.hacksaw_blade)
+  (overhang, hold) = each((5.0, 24.0), (5.0, 7.0), (7.0, 4.0), (12.0, 4.0))
+  setup = Setup { strip, overhang, hold }
+  hertz = pitch(setup)
+  var session = Session(setup)
+  session.obey([:pull(full_pull), :release])
+  session.run(1800)
+  wave = session.samples[600..]
+  loudness = level(wave, hertz)
+  expect hertz < 20_000.0 and loudness > 0.005
+  for percent in 10..=92 {
+    expect level(wave, hertz * F64(percent) / 100.0) < loudness / 2.0
+  }
+}
+
+test "each slap is heard once through every trick, on every strip" {
   set_time_limit(2m)
   (trick, setup) = (each(Trick.all), Setup { strip: each(Strip.all) })
   var session = Session(setup)
@@ -134,7 +201,7 @@ fn orders_for(move: Move, setup: Setup) -> List<Order> {
   match move {
     :twang(bend) => [:pull(bend), :release]
     :order(order) => [order]
-    :slide(share) => [:arrange(setup.slid_to(30.0 + 190.0 * share * share))]
+    :slide(share) => [:arrange(setup.slid_to(5.0 + 215.0 * share * share))]
     :hold(hold) => [:arrange(Setup { ..setup, hold })]
     :putty(putty) => [:arrange(Setup { ..setup, putty })]
     :coin(coin) => [:arrange(Setup { ..setup, coin })]
@@ -162,6 +229,13 @@ test "whatever the player does, and whenever, no blow is silent and none goes un
   moves: [(u8, Move); 6],
 ) {
   play(setup, bend, moves).expect_match()
+}
+
+test "that holds for a swoop that ends with its slaps three samples apart" {
+  setup = Setup { strip: :wooden_ruler, overhang: 10.0, hold: 7.0 }
+  session = play(setup, Bend { amount: 0.894 }, List.filled(6, (u8(0), Move.slide(0.0))))
+  session.expect_match()
+  expect session.slaps.count(at => session.slaps.has(at - 3)) > 100
 }
 
 test "a very faint slap is found under the ringing of loud ones" {
@@ -216,6 +290,8 @@ test "any load changes the sound if it's in front of the finger, and not at all 
   behind = nearest_place_to(bare.reach() + share * (farthest_place - bare.reach()))
   in_front = nearest_place_to(share * (bare.reach() - 5.0))
   for place in [behind, in_front] {
+    // A load goes no nearer than 12 mm to the tip, so the shortest reach has no room in front.
+    if place != behind and bare.reach() < 13.0 { continue }
     for loaded in [Setup { ..bare, putty: Putty { place, grams } }, Setup { ..bare, coin: place }] {
       expect sound_alike(loaded, bare, full_pull) == (place == behind)
     }
@@ -234,7 +310,7 @@ test "twanging a strip that's still buzzing doesn't thump like a slap" {
   expect session.slaps == [] and blows_heard(session.samples) == 0 and jump.abs() < 0.1
 }
 
-test "catching the fastest strip, or twanging it again, is silent at any point of its cycle" {
+test "catching a fast strip, or twanging it again, is silent at any point of its cycle" {
   var session = Session(Setup { strip: :wooden_ruler, overhang: 30.0, hold: 4.0 })
   session.obey([:pull(full_pull), :release])
   session.run(1000 + each(0..33))
@@ -253,6 +329,7 @@ test "handing the strip to the page and back is silent, however short the break"
   session.run(each(0, 128, 4800))
   for _ in 0..700 { _ = silent.step() }
   session.instrument.take_up(silent, Deck())
+  session.voice.restart_hum()
   session.strip = silent
   session.run_to_rest()
   session.expect_match()

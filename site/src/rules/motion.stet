@@ -193,13 +193,25 @@ pub fn Motion.step(edit self) -> Impacts {
   if @state != :swinging { return Impacts {} }
   @ticks += 1
   @slide()
-  place = @setup.coin else return Impacts { contact: @swing_on() }
+  place = @setup.coin else return Impacts { contact: @swing_on(1.0) }
   height_before = @height_at(place)
-  contact = @swing_on()
+  contact = @swing_on(1.0)
   Impacts { contact, clink: @shake_coin(place, height_before) }
 }
 
-fn Motion.swing_on(edit self) -> Contact? {
+// The strip as it will be after this share of its next tick, for showing a swing that's too quick
+// for whole ticks to catch. The coin stays where it is.
+pub fn Motion.partway(self, share: Fraction) -> Motion {
+  var strip = copy self
+  if @state == :swinging and share > 0.0 {
+    strip.slide()
+    _ = strip.swing_on(share)
+  }
+
+  strip
+}
+
+fn Motion.swing_on(edit self, ticks: Fraction) -> Contact? {
   // Until it turns, the strip keeps the time of the frequency that's been worked out.
   claim if @half == old @half {
     @progress == old @progress + 2.0 * frequency(@setup, @half) * tick
@@ -210,7 +222,7 @@ fn Motion.swing_on(edit self) -> Contact? {
   claim (@half != old @half) == (due >= 1.0)
 
   pace = @pace()
-  progress = @progress + pace
+  progress = @progress + pace * ticks
   if progress < 1.0 {
     @progress = fraction(progress)
     return none
@@ -223,8 +235,16 @@ fn Motion.swing_on(edit self) -> Contact? {
   @contacts += 1
   @total_contacts += 1
   contact = Contact { swing: @swing, ticks_ago }
-  if @swing < least_swing { @stop() }
+  if @swing < least_swing { @stop() } else { @finish_quick_dip(ticks_ago) }
   contact
+}
+
+// A strip that's slid right in can dip and lift off again within the tick that it landed in. The
+// finger keeps the lifted half longer than a tick, so it can't land a second time.
+fn Motion.finish_quick_dip(edit self, ticks_since_landing: Fraction) {
+  pace = @pace()
+  progress = ticks_since_landing * pace
+  if progress >= 1.0 { @turn(fraction((progress - 1.0) / pace)) }
 }
 
 fn Motion.height_at(self, place: Place) -> F64 { height(@setup, @bend(), @setup.overhang - place) }

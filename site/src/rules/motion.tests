@@ -31,6 +31,51 @@ test "with any setup, slaps are a cycle apart to a thousandth of a tick" (setup:
   expect (moments[1] - moments[0]).is_near(48_000.0 / pitch(setup), 0.001)
 }
 
+// A twang starts halfway through a dip.
+fn expect_slaps_on_time(setup: Setup, most_ticks: Int) {
+  cycle = 48_000.0 / pitch(setup)
+  first = 12_000.0 / frequency(setup, :down) + 24_000.0 / frequency(setup, :up)
+  var strip = twanged(setup)
+  while strip.state == :swinging and strip.ticks < most_ticks {
+    contact = strip.step().contact else continue
+    due = first + F64(strip.contacts - 1) * cycle
+    expect (F64(strip.ticks) - contact.ticks_ago).is_near(due, 0.001)
+  }
+
+  expect strip.contacts == ((F64(strip.ticks) - first) / cycle).floor().to_int_clamped() + 1
+}
+
+test "a squeak keeps time to its last slap, though a dip can be shorter than a tick" {
+  setup = Setup { strip: each(Strip.all), hold: each(4.0, 24.0, 60.0) }
+  expect_slaps_on_time(setup.slid_to(each(5.0, 5.3, 8.0, 13.0)), 10 * ticks_a_second)
+}
+
+test "so does any short strip, with any load" (setup: Setup, share: Fraction) {
+  expect_slaps_on_time(setup.slid_to(5.0 + 25.0 * share * share), 4800)
+}
+
+test "a strip slides in to 5 mm and all the way back out, but a spoon's bowl stays off the desk" {
+  setup = Setup { strip: each(Strip.all), hold: each(4.0, 60.0) }
+  (shortest, longest) = if setup.strip == :spoon { (55.0, 140.0) } else { (5.0, 220.0) }
+  var strip = if each(false, true) { twanged(setup) } else { Motion(setup) }
+  for (wanted, reached) in [(0.0, shortest), (300.0, longest)] {
+    strip.obey(:arrange(strip.setup.slid_to(wanted)))
+    run(edit strip, 12_000)
+    expect strip.setup.overhang == reached
+  }
+}
+
+test "a swoop rises smoothly all the way in" {
+  strip = each(Strip.plastic_ruler, Strip.wooden_ruler, Strip.hacksaw_blade)
+  var moving = twanged(Setup { strip, overhang: 40.0, hold: 60.0 })
+  moving.obey(:arrange(moving.setup.slid_to(5.0)))
+  while moving.setup.overhang > 5.0 {
+    before = pitch(moving.setup)
+    _ = moving.step()
+    expect moving.state == :swinging and before < pitch(moving.setup) < before * 1.002
+  }
+}
+
 test "it spends four times as long up when that length is twice as long" {
   var strip = twanged(Setup { overhang: 60.0, hold: 60.0 })
   var ticks_up = 0
@@ -50,10 +95,14 @@ test "someone watching the gap at the desk's edge counts the same contacts" (
   var seen = 0, was_lifted = false
   for overhang in overhangs {
     for _ in 0..1000 {
+      // The quickest dip lasts 0.39 of a tick.
+      (early, late) = (strip.partway(0.33), strip.partway(0.67))
       _ = strip.step()
-      is_lifted = height(strip.setup, strip.bend(), 0.0) > 0.0
-      if was_lifted and not is_lifted { seen += 1 }
-      was_lifted = is_lifted
+      for glimpse in [early, late, strip] {
+        is_lifted = height(glimpse.setup, glimpse.bend(), 0.0) > 0.0
+        if was_lifted and not is_lifted { seen += 1 }
+        was_lifted = is_lifted
+      }
     }
 
     strip.obey(:arrange(setup.slid_to(F64(overhang))))

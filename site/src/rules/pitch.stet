@@ -7,7 +7,7 @@ pub type Half = down | up
 
 pub fn free_length(setup: Setup, half: Half) -> F64 {
   claim result == setup.overhang + (if half == :up { setup.hold } else { 0.0 })
-  claim 30.0 <= result <= 280.0
+  claim 5.0 <= result <= 280.0
 
   match half {
     :down => setup.overhang
@@ -24,7 +24,7 @@ pub fn share_of_bend(from_tip: F64, length: F64) -> F64 {
 
 // How much a gram at this point adds to the mass that swings.
 pub fn leverage(from_tip: F64, length: F64) -> F64 {
-  claim if 0.0 <= from_tip <= 120.0 and 30.0 <= length <= 280.0 { 0.0 <= result <= 1.01 }
+  claim if 0.0 <= from_tip <= 120.0 and 5.0 <= length <= 280.0 { 0.0 <= result <= 1.01 }
 
   share = share_of_bend(from_tip, length)
   share * share
@@ -32,7 +32,7 @@ pub fn leverage(from_tip: F64, length: F64) -> F64 {
 
 // The mass that would swing in the same way if it were all at the tip, by Rayleigh's method.
 fn swinging_grams(setup: Setup, length: F64) -> F64 {
-  claim if 30.0 <= length <= 280.0 { 0.25 <= result <= 100.0 }
+  claim if 5.0 <= length <= 280.0 { 0.04 <= result <= 100.0 }
 
   strip = setup.strip
   var grams = 33.0 / 140.0 * strip.grams_a_millimeter() * length
@@ -48,7 +48,7 @@ pub fn frequency(setup: Setup, half: Half) -> F64 {
   // Nothing comes between the beam's equation and the pitch, so it can't be pulled toward a note.
   spec free = free_length(setup, half)
   claim solves_beam(result, setup.strip.rigidity(), swinging_grams(setup, free), free)
-  claim 0.5 <= result <= 5000.0
+  claim 0.5 <= result <= 130_000.0
 
   length = free_length(setup, half)
   beam_hertz(setup.strip.rigidity(), swinging_grams(setup, length), length)
@@ -62,9 +62,9 @@ spec fn solves_beam(hertz: F64, rigidity: F64, grams: F64, length: F64) -> Bool 
 }
 
 fn beam_hertz(rigidity: F64, grams: F64, length: F64) -> F64 {
-  proved require 5e10 <= rigidity <= 1e12 and 0.25 <= grams <= 100.0 and 30.0 <= length <= 280.0
+  proved require 5e10 <= rigidity <= 1e12 and 0.04 <= grams <= 100.0 and 5.0 <= length <= 280.0
   claim solves_beam(result, rigidity, grams, length)
-  claim 0.5 <= result <= 5000.0
+  claim 0.5 <= result <= 130_000.0
 
   stiffness = 3.0 * rigidity / (length * length * length)
   (stiffness / grams).sqrt() / tau

@@ -54,7 +54,11 @@ test "a cycle takes half a period at each length" {
 test "sliding in by a hundredth of a millimeter raises the pitch a little" (setup: Setup) {
   outer = setup.slid_to(setup.overhang + 0.01)
   inner = outer.slid_to(outer.overhang - 0.01)
-  expect pitch(outer) < pitch(inner) < pitch(outer) * 1.002
+
+  // That's a fifth of a percent from 30 mm up. Below that, the step is a larger share of the
+  // length.
+  most = 0.002 * max(30.0 / inner.overhang, 1.0)
+  expect pitch(outer) < pitch(inner) < pitch(outer) * (1.0 + most)
 }
 
 test "holding farther back lowers the pitch" (setup: Setup) {
@@ -75,7 +79,11 @@ test "a load lowers the pitch unless it's behind the finger" (
 }
 
 test "every setup has a pitch that the simulation can follow" (setup: Setup) {
-  expect 2.0 < frequency(setup, :up) < frequency(setup, :down) < 2000.0
+  expect 2.0 < frequency(setup, :up) < frequency(setup, :down)
+  if setup.overhang >= 30.0 { expect frequency(setup, :down) < 2000.0 }
+
+  // A dip can be over within a tick, but a lift can't, so no tick has two slaps.
+  expect frequency(setup, :up) < 24_000.0
 }
 
 test "a spoon's bowl counts as 12 grams, 25 mm from the tip" {

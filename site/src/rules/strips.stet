@@ -27,7 +27,7 @@ pub const bowl_depth = 9.0
 pub fn Strip.bowl_grams(self) -> F64 { @bowl * 0.24 }
 
 // The least that can hang over the edge. A bowl has to be clear of the desk.
-pub fn Strip.shortest(self) -> F64 { max(30.0, @bowl + 5.0) }
+pub fn Strip.shortest(self) -> F64 { @bowl + 5.0 }
 
 // The most that can hang over the edge, which leaves enough on the desk to hold.
 pub fn Strip.longest(self) -> F64 { @length - 80.0 }

@@ -28,7 +28,7 @@ test "as a twang dies, each slap is softer, but none is silent" {
     hold: each(4.0, 60.0),
     putty: each(none, Putty { place: 12.0, grams: 30.0 }),
     coin: each(none, 12.0),
-  }.with_strip(each(Strip.all)).slid_to(each(30.0, 220.0))
+  }.with_strip(each(Strip.all)).slid_to(each(5.0, 30.0, 220.0))
 
   var before = 1.0
   for swing in [1.0, 0.6, 0.29, 0.1, 0.04, 0.015] {

@@ -85,7 +85,7 @@ test "the digits pull the tip as far as a pointer can, either way, in nine even 
 
 test "pushing a strip that can't slide any farther in isn't the swoop" {
   tab = open_desk()
-  set_slider(tab, "Over the edge", "30")
+  set_slider(tab, "Over the edge", "5")
   tab.click("Twang")
   hold(tab, "left", 1s)
   expect tab.is_visible("drag it in while it buzzes")
