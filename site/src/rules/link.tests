@@ -77,9 +77,11 @@ test "a link is refused if no player could have made its tape" {
   to_spoon = Move.order(:arrange(Setup { strip: :spoon }))
   expect read(link_to(with_cues([(9, :slide(220.0)), (9, to_spoon), (4800, :slide(55.0))])))
     is not none
+  expect read(link_to(with_cues([(9, :slide(5.0))]))) is not none
   for tape in [
     Tape { ..one_twang, first_pull: Bend { amount: 0.01 } },
     with_cues([(9, :slide(220.1))]),
+    with_cues([(9, :slide(4.9))]),
     with_cues([(9, :slide(F64.nan()))]),
     with_cues([(9, to_spoon), (9, :slide(54.0))]),
     with_cues([(9, :slide(50.0)), (8, :slide(60.0))]),
@@ -110,6 +112,7 @@ test "or if anything is out of its range" {
   expect read(seal(bytes.encode(Forgery {}))) is not none
   for tape in [
     ForgedTape { setup: ForgedSetup { overhang: 5000.0 } },
+    ForgedTape { setup: ForgedSetup { overhang: 4.9 } },
     ForgedTape { setup: ForgedSetup { hold: F64.nan() } },
     ForgedTape { setup: ForgedSetup { coin: 0.0 } },
     ForgedTape { first_pull: ForgedBend { amount: 1.1 } },

@@ -1,5 +1,7 @@
 import test_tabs { css, wait }
-import ../page_helpers { amount_of, is_buzzing, open_desk, pitch_shown, set_slider, settle }
+import ../page_helpers {
+  amount_of, is_buzzing, open_desk, pitch_shown, set_slider, settle, slaps_shown,
+}
 
 with test_tabs
 
@@ -46,4 +48,16 @@ test "a trick gives way to the player, and can be started again" {
   tab.click("A bit of Grieg")
   wait(150ms)
   expect pitch_shown(tab) == "98.0 Hz"
+}
+
+test "the swoop and the tune end where they always have, even from a strip that's slid right in" {
+  set_time_limit(2m)
+  tab = open_desk()
+  set_slider(tab, "Over the edge", each("120", "5"))
+  tab.click("The swoop")
+  wait(4s)
+  expect tab.texts(css(".amount"))[0] == "35.0 mm" and pitch_shown(tab) == "285.6 Hz"
+  tab.click("A bit of Grieg")
+  wait(10s)
+  expect pitch_shown(tab) == "174.6 Hz" and slaps_shown(tab) == 428
 }

@@ -1,7 +1,7 @@
 import test_tabs { BrowserTab, css, in_row, role, wait }
 import ../page_helpers {
   delete_take, is_buzzing, names_shown, open_slow_desk, pitch_shown, play_out, press_at,
-  record_twang, rename_take, settle_slowly, shelf_shown, slaps_shown, total_shown,
+  record_twang, rename_take, set_slider, settle_slowly, shelf_shown, slaps_shown, total_shown,
 }
 
 with test_tabs
@@ -53,6 +53,24 @@ test "a link carries a take and its name to another browser, which keeps it once
   expect shelf_shown(again) == ["{odd_name} 3.9 s · 148 slaps"]
   again.click(play_sent)
   expect again.count("Stop") == 1
+}
+
+test "a take and its link hold a strip that's slid in past 30 mm" {
+  set_time_limit(2m)
+  (overhang, hertz, seconds, slaps) = each((20, "575.3 Hz", 0.9, 545), (5, "1551.9 Hz", 0.3, 469))
+  tab = open_slow_desk()
+  set_slider(tab, "Over the edge", "{overhang}")
+  record_twang(tab, 2s)
+  address = link_to(tab, "Take 1")
+  tab.reload()
+  settle_slowly()
+  expect shelf_shown(tab) == ["Take 1 {seconds} s · {slaps} slaps"]
+
+  friend = open_slow_desk(address: address, browser: "friend")
+  friend.click("Play take")
+  play_out(friend)
+  expect friend.texts(css(".amount"))[0] == "{overhang}.0 mm" and pitch_shown(friend) == hertz
+  expect total_shown(friend) == "{slaps} in all"
 }
 
 test "30 seconds of dragging, with a twang each second, adds the same slaps in another browser" {

@@ -88,3 +88,18 @@ test "the total can be read, and is clear of everything, even with the coin and 
     expect not box.overlaps(tab.bounding_box(css(other)))
   }
 }
+
+test "the highest pitch of all is whole, and clear of the hand and the count" {
+  set_time_limit(2m)
+  tab = open_desk()
+  tab.resize(each(320, 1280), 700)
+  tab.click("Wooden ruler")
+  tab.click("Coin")
+  set_slider(tab, "Over the edge", "5")
+  set_slider(tab, "Finger from the edge", "4")
+  expect tab.texts(css(".pitch dd")) == ["29011.0 Hz", "too high to hear"]
+  box = tab.bounding_box(css(".pitch"))
+  for other in [".slaps", ".desk-top", ".sleeve"] {
+    expect not box.overlaps(tab.bounding_box(css(other)))
+  }
+}

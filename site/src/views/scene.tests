@@ -104,6 +104,23 @@ test "no strip is drawn in the wood as it swings, and nor is its blur" {
   }
 }
 
+test "nor is one that's slid right in, which is drawn with its tip 5 mm past the edge" {
+  tab = open_desk()
+  tab.click(each("Plastic ruler", "Wooden ruler", "Hacksaw blade"))
+  set_slider(tab, "Over the edge", "5")
+  set_slider(tab, "Finger from the edge", "60")
+  tab.click("Twang")
+  var has_lifted = false
+  for _ in 0..16 {
+    wait(17ms)
+    line = underside_drawn(tab)
+    expect not enters_wood(line) and line[line.size - 1].x.is_near(5.0, 0.011)
+    has_lifted = has_lifted or line[line.size - 1].y < -3.0
+  }
+
+  expect has_lifted
+}
+
 // The desk is slanted, so this asks a little more than that they don't touch.
 fn expect_hint_is_clear(tab: BrowserTab) {
   (hint, picture) = (tab.bounding_box(css(".hint")), tab.bounding_box(css(".scene")))
@@ -116,7 +133,7 @@ fn expect_hint_is_clear(tab: BrowserTab) {
 
 test "the first hint is whole, and clear of the desk and its legs" {
   tab = open_desk()
-  for overhang in ["30", "60", "220"] {
+  for overhang in ["5", "30", "60", "220"] {
     set_slider(tab, "Over the edge", overhang)
     expect tab.is_visible("pull down and let go")
     expect_hint_is_clear(tab)
@@ -134,8 +151,8 @@ test "so is each hint, at every length and in a window of any width" {
     expect tab.is_visible("drag it in while it buzzes")
   }
 
-  for overhang in 30..=220 by 10 {
-    set_slider(tab, "Over the edge", "{overhang}")
+  for overhang in 0..=220 by 10 {
+    set_slider(tab, "Over the edge", "{max(overhang, 5)}")
     expect_hint_is_clear(tab)
   }
 }
