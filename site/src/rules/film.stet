@@ -4,7 +4,7 @@
 import ./motion { Motion, tick }
 import ./pitch { frequency, pitch }
 import ./setup { Setup }
-import ./shape { Bend }
+import ./shape { Bend, fraction }
 
 // The most ticks between two frames, which limits the work of showing any moment.
 const longest_gap = 2400
@@ -41,30 +41,44 @@ pub fn Film.at(self, wanted: Int) -> Motion {
   strip
 }
 
-// The tick of the first slap after this one, if there's another.
-pub fn Film.next_slap(self, after: Int) -> Int? {
-  slaps = @at(after).contacts
-  var low = after, high = @ticks
+// The same for a moment between two ticks. A squeak's whole cycle can take less than two.
+pub fn Film.between(self, wanted: F64) -> Motion {
+  moment = min(wanted, F64(@ticks))
+  whole = moment.to_int_clamped(0, @ticks)
+  @at(whole).partway(fraction(moment - F64(whole)))
+}
+
+// The moment that shows the first slap after this one, if there's another. That's the end of its
+// tick, unless the dip would be well on its way by then.
+pub fn Film.next_slap(self, after: F64) -> F64? {
+  slaps = @between(after).contacts
+  var low = after.to_int_clamped(0, @ticks), high = @ticks
   if @at(high).contacts == slaps { return none }
   while high - low > 1 {
     middle = (low + high) / 2
     if @at(middle).contacts > slaps { high = middle } else { low = middle }
   }
 
-  high
+  var strip = @at(low)
+  contact = strip.step().contact else return F64(high)
+  dip_ticks = 0.5 / frequency(strip.setup, :down) / tick
+  F64(high) - max(contact.ticks_ago - 0.1 * dip_ticks, 0.0)
 }
 
-// The latest tick at which the strip was at this phase. Showing that, while the phase creeps
+// The latest moment at which the strip was at this phase. Showing that, while the phase creeps
 // forward, slows the strip down as a strobe light does.
-pub fn Film.latest_at_phase(self, phase: F64) -> Int {
+pub fn Film.latest_at_phase(self, phase: F64) -> F64 {
   latest = @frames[@frames.size - 1]
   seconds_ago = (phase_of(latest) - phase).floor_mod(1.0) / pitch(latest.setup)
-  (F64(latest.ticks) - seconds_ago / tick).round().to_int_clamped(0, Int.max_value())
+  max(F64(latest.ticks) - seconds_ago / tick, 0.0)
 }
+
+// The share of a cycle's time that the strip spends down.
+pub fn dip_share(setup: Setup) -> F64 { pitch(setup) / (2.0 * frequency(setup, :down)) }
 
 // The share of a cycle's time that has passed since the last slap.
 pub fn phase_of(strip: Motion) -> F64 {
-  down = pitch(strip.setup) / (2.0 * frequency(strip.setup, :down))
+  down = dip_share(strip.setup)
   match strip.half {
     :down => down * strip.progress
     :up => down + (1.0 - down) * strip.progress

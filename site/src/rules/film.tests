@@ -71,10 +71,12 @@ test "a film that ends with a swap of strips doesn't show the new one" {
 
 test "stepping from slap to slap finds each one at its tick" {
   (film, history) = steady_film()
-  var moment = 0, found = 0
+  var moment = 0.0, found = 0
   while film.next_slap(moment) is some(next) {
     found += 1
-    expect history[next - 1].contacts == found - 1 and history[next].contacts == found
+    at = next.to_int_clamped()
+    expect F64(at) == next and history[at - 1].contacts == found - 1
+    expect history[at].contacts == found
     moment = next
   }
 
@@ -85,6 +87,42 @@ test "the strobe finds each phase within the latest cycle" {
   (film, _) = steady_film()
   phase = each(0.05, 0.3, 0.6, 0.95)
   moment = film.latest_at_phase(phase)
-  expect phase_of(film.at(moment)).is_near(phase, 0.002)
-  expect film.ticks - 1256 <= moment <= film.ticks
+  expect phase_of(film.between(moment)).is_near(phase, 0.002)
+  expect F64(film.ticks - 1256) <= moment <= F64(film.ticks)
+}
+
+test "between two ticks, the strip is on its way from the one to the other" (
+  setup: Setup,
+  goal: u8,
+  moment: u8,
+) {
+  (film, history) = shoot(setup, [:arrange(setup.slid_to(F64(goal))), :release])
+  at = min(600 + Int(moment), history.size - 2)
+  expect film.between(F64(at)) == history[at]
+  (nearly, next) = (film.between(F64(at) + 0.999_999_9), history[at + 1])
+  expect nearly.contacts == next.contacts and nearly.half == next.half
+  expect nearly.progress.is_near(next.progress, 1e-6)
+}
+
+fn squeak_film(hold: F64) -> Film {
+  shoot(Setup { strip: :wooden_ruler, overhang: 5.0, hold }, [:release]).0
+}
+
+test "each slap of a squeak is shown as it lands, though it may have lifted again within its tick" {
+  film = squeak_film(each(4.0, 60.0))
+  var moment = 0.0, found = 0
+  while film.next_slap(moment) is some(next) {
+    found += 1
+    shown = film.between(next)
+    expect shown.contacts == found and shown.half == :down and shown.progress < 0.101
+    moment = next
+  }
+
+  expect found == film.at(700).contacts >= 10
+}
+
+test "the strobe finds each phase of a squeak too" {
+  film = squeak_film(each(4.0, 60.0))
+  phase = each(0.003, 0.05, 0.3, 0.6, 0.95)
+  expect phase_of(film.between(film.latest_at_phase(phase))).is_near(phase, 1e-6)
 }

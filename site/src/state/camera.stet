@@ -18,7 +18,7 @@ pub var is_paused = prefers_stillness() or sharing.sent is not none
 
 pub live is_live = desk.strip.state == :swinging and not @is_paused
 pub live moment = @playhead.to_int_clamped(0, desk.film.ticks)
-pub live shown = if desk.strip.state == :held { desk.strip } else { desk.film.at(@moment) }
+pub live shown = if desk.strip.state == :held { desk.strip } else { desk.film.between(@playhead) }
 pub live slowdown = pitch(@shown.setup) / shown_hertz
 
 live twang = desk.strip.twangs
@@ -34,7 +34,8 @@ pub fn scrub_to(tick: Int) {
 
 // After the last slap, this goes back to the first.
 pub fn show_next_slap() {
-  scrub_to(desk.film.next_slap(@moment) else desk.film.next_slap(0) else 0)
+  @is_paused = true
+  @playhead = desk.film.next_slap(@playhead) else desk.film.next_slap(0.0) else 0.0
 }
 
 task start_each_twang {
@@ -52,7 +53,7 @@ task follow_live {
   var phase = phase_of(desk.film.frames[0])
   await each_frame(seconds => {
     phase = (phase + seconds * shown_hertz).floor_mod(1.0)
-    @playhead = F64(desk.film.latest_at_phase(phase))
+    @playhead = desk.film.latest_at_phase(phase)
   })
 }
 

@@ -150,3 +150,39 @@ test "the live view takes a second and a quarter over each cycle" {
   // It's let go 0.26 s before it lifts, and is then up for 0.74 s and down for 0.51 s.
   expect halves == "_^^^___^^^^_"
 }
+
+fn squeak_to_the_end(hold: Str) -> BrowserTab {
+  tab = open_desk()
+  tab.click("Wooden ruler")
+  set_slider(tab, "Over the edge", "5")
+  set_slider(tab, "Finger from the edge", hold)
+  tab.click("Twang")
+  wait(700ms)
+
+  // The replay may not have left its first tick, and a slider that isn't moved does nothing.
+  for moment in ["100", "0"] { set_slider(tab, "Moment of the twang", moment) }
+  tab
+}
+
+test "Next slap shows each slap of a squeak, with the strip on the desk" {
+  tab = squeak_to_the_end(each("4", "60"))
+  for slap in 1..=8 {
+    tab.click("Next slap")
+    expect position(tab).starts_with("Slap {slap} ") and tab.count(css(".flash")) == 1
+    expect tab.texts(css(".length.active")) == ["going down: 5 mm, 61503 Hz"]
+  }
+}
+
+test "the replay of a squeak flashes once for each slap" {
+  tab = squeak_to_the_end(each("4", "60"))
+  tab.click("Play")
+  var flashes = 0, was_lit = false
+  for _ in 0..200 {
+    wait(20ms)
+    is_lit = tab.count(css(".flash")) == 1
+    if is_lit and not was_lit { flashes += 1 }
+    was_lit = is_lit
+  }
+
+  expect flashes == 3 and position(tab).starts_with("Slap 3 ")
+}

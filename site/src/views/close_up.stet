@@ -1,6 +1,7 @@
 // The strip from the side, as the slow-motion camera sees it.
 import ./drawing { polygon }
 import ./load_art { CoinArt, PuttyArt, coin_lift, standing_on }
+import ../rules/film { dip_share, phase_of }
 import ../rules/motion { Motion }
 import ../rules/pitch { Half, free_length, frequency }
 import ../rules/setup { Setup }
@@ -11,6 +12,13 @@ const desk_y = 138.0
 
 // The flash of a slap fades over this much of the way down and back.
 const flash_time = 0.45
+
+// A short strip's dip can fall between two frames, so a flash lasts at least this much of a cycle.
+const briefest_flash = 0.04
+
+fn flash_age(strip: Motion) -> F64 {
+  phase_of(strip) / max(flash_time * dip_share(strip.setup), briefest_flash)
+}
 
 // The camera zooms to fit the part that's free to move.
 fn zoom(setup: Setup) -> F64 { 330.0 / (setup.reach() + 12.0) }
@@ -56,11 +64,8 @@ pub view CloseUp(strip: Motion) {
       <Loads strip={strip}/>
     </g>
     <Finger x={@finger} y={desk_y - max(@setup.strip.thickness * zoom(@setup), 2.5)}/>
-    if strip.contacts > 0
-        and strip.state != :held
-        and strip.half == :down
-        and strip.progress < flash_time {
-      <Flash from={@finger} to={@edge} age={strip.progress / flash_time}/>
+    if strip.contacts > 0 and strip.state != :held and flash_age(strip) < 1.0 {
+      <Flash from={@finger} to={@edge} age={flash_age(strip)}/>
     }
     for half in Half.all {
       <Length setup={@setup} half={half} is_active={@is_moving and half == strip.half}/>
