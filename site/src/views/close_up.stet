@@ -5,7 +5,7 @@ import ../rules/film { dip_share, phase_of }
 import ../rules/motion { Motion }
 import ../rules/pitch { Half, free_length, frequency }
 import ../rules/setup { Setup }
-import ../rules/shape { Bend, Point, belly, clamped_at, underside }
+import ../rules/shape { Bend, Point, belly, clamped_at, travel, underside }
 
 const tip_x = 378.0
 const desk_y = 138.0
@@ -20,8 +20,15 @@ fn flash_age(strip: Motion) -> F64 {
   phase_of(strip) / max(flash_time * dip_share(strip.setup), briefest_flash)
 }
 
-// The camera zooms to fit the part that's free to move.
-fn zoom(setup: Setup) -> F64 { 330.0 / (setup.reach() + 12.0) }
+// Any closer than for this reach, and a lump of putty would fill the picture.
+const closest_reach = 34.0
+
+// The camera zooms to fit the part that's free to move. A strip that's slid right in lifts so high
+// that its height can be what counts.
+fn zoom(setup: Setup) -> F64 {
+  highest = travel(setup, :up) + setup.strip.thickness
+  min(330.0 / (max(setup.reach(), closest_reach) + 12.0), (desk_y - 8.0) / highest)
+}
 
 // Where a point that's this far past the desk's edge is in the picture.
 fn across(setup: Setup, x: F64) -> F64 { tip_x - (setup.overhang - x) * zoom(setup) }
@@ -100,7 +107,7 @@ view Flash(from: F64, to: F64, age: F64) {
     for degrees in 35..=155 by 30 {
       <path transform="translate({to} {desk_y}) rotate({degrees})" d="M{10.0 + 22.0 * age} 0h11"/>
     }
-    <text x={to + 6.0} y={desk_y - 34.0 - 10.0 * age}>"slap!"</text>
+    <text x={min(to + 6.0, 340.0)} y={desk_y - 34.0 - 10.0 * age}>"slap!"</text>
   </g>
 }
 
@@ -116,4 +123,13 @@ view Length(setup: Setup, half: Half, is_active: Bool) {
       "{@words}: {@length.to_fixed(0)} mm, {frequency(setup, half).to_fixed(0)} Hz"
     </text>
   </g>
+}
+
+test "the tip never lifts out of the picture" (drawn: Setup, overhang: u8) {
+  for setup in [drawn, drawn.slid_to(F64(overhang) / 8.0)] {
+    expect (travel(setup, :up) + setup.strip.thickness) * zoom(setup) < desk_y
+
+    // From 30 mm up, the length alone decides.
+    if setup.overhang >= 30.0 { expect zoom(setup) == 330.0 / (setup.reach() + 12.0) }
+  }
 }

@@ -109,3 +109,25 @@ test "the two bars start under the desk's edge and under the finger" {
 
   expect number(tab, ".wood", "width").is_near(378.0 - 120.0 * 330.0 / 156.0, 0.01)
 }
+
+test "a strip that's slid right in stays in the picture and out of the wood, and so does its slap" {
+  set_time_limit(2m)
+  tab = open_desk()
+  tab.click(each("Wooden ruler", "Hacksaw blade"))
+  set_slider(tab, "Over the edge", "5")
+  set_slider(tab, "Finger from the edge", each("4", "60"))
+  tab.press("9")
+  wait(100ms)
+  for moment in ["100", "0"] { set_slider(tab, "Moment of the twang", moment) }
+  tab.click("Next slap")
+  picture = tab.bounding_box(css(".close-up"))
+  for box in tab.bounding_boxes(css(".extreme, .free, .flash, .length")) {
+    expect picture.x < box.x and box.x + box.width < picture.x + picture.width
+    expect picture.y < box.y and box.y + box.height < picture.y + picture.height
+  }
+
+  expect tab.count(css(".flash")) == 1
+  for part in [".whole", ".free", ".extreme.down", ".extreme.up"] {
+    expect not enters_wood(points_of(tab, part))
+  }
+}
