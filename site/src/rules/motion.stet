@@ -169,7 +169,16 @@ pub fn Motion.count_missed(edit self, heard: Motion, counted: Int, is_latest: Bo
 // Moves on by a tick.
 pub fn Motion.step(edit self) -> Impacts {
   // A contact is the strip coming down after it has been lifted. Each one is counted once.
-  claim (result.contact is not none) == (old @half == :up and @half == :down)
+  // It's down at the end of that tick, unless a whole dip fits in one, which takes 24,000 Hz.
+  claim if old @half == :up and @half == :down { result.contact is not none }
+  claim if result.contact is not none {
+    old @half == :up and (@half == :down or frequency(@setup, :down) > 23_999.0)
+  }
+
+  claim if old @half == :up and @state == :swinging {
+    (result.contact is not none) == (old @progress + 2.0 * frequency(@setup, :up) * tick >= 1.0)
+  }
+
   claim @contacts == old @contacts + (if result.contact is not none { 1 } else { 0 })
   claim @total_contacts - old @total_contacts == @contacts - old @contacts
   claim @twangs == old @twangs
@@ -182,7 +191,7 @@ pub fn Motion.step(edit self) -> Impacts {
   claim @clinks == old @clinks + (if result.clink is not none { 1 } else { 0 })
 
   // Until it turns, a swinging strip moves on by one tick of its frequency, and never skips one.
-  claim if old @state == :swinging and @half == old @half {
+  claim if old @state == :swinging and @half == old @half and result.contact is none {
     @progress == old @progress + 2.0 * frequency(@setup, @half) * tick
   }
 
@@ -193,9 +202,9 @@ pub fn Motion.step(edit self) -> Impacts {
   if @state != :swinging { return Impacts {} }
   @ticks += 1
   @slide()
-  place = @setup.coin else return Impacts { contact: @swing_on(1.0) }
+  place = @setup.coin else return Impacts { contact: @swing_on(@pace()) }
   height_before = @height_at(place)
-  contact = @swing_on(1.0)
+  contact = @swing_on(@pace())
   Impacts { contact, clink: @shake_coin(place, height_before) }
 }
 
@@ -205,30 +214,38 @@ pub fn Motion.partway(self, share: Fraction) -> Motion {
   var strip = copy self
   if @state == :swinging and share > 0.0 {
     strip.slide()
-    _ = strip.swing_on(share)
+    _ = strip.swing_on(strip.pace() * share)
   }
 
   strip
 }
 
-fn Motion.swing_on(edit self, ticks: Fraction) -> Contact? {
-  // Until it turns, the strip keeps the time of the frequency that's been worked out.
-  claim if @half == old @half {
-    @progress == old @progress + 2.0 * frequency(@setup, @half) * tick
-  }
+// `passing` is the share of this half of the cycle that goes by, which is at most a tick's.
+fn Motion.swing_on(edit self, passing: F64) -> Contact? {
+  proved require passing >= 0.0
+
+  // Until it turns, the strip moves on by just that much.
+  claim if @half == old @half and result is none { @progress == old @progress + passing }
 
   // It turns just when this half of the cycle is over, so it never slaps while it's in the air.
-  spec due = old @progress + 2.0 * frequency(old @setup, old @half) * tick
-  claim (@half != old @half) == (due >= 1.0)
+  spec due = old @progress + passing
+  claim (@half != old @half or result is not none) == (due >= 1.0)
+  claim (result is not none) == (old @half == :up and due >= 1.0)
 
-  pace = @pace()
-  progress = @progress + pace * ticks
+  // It lifts off again in the same tick just when the dip has run out too.
+  claim if result is some(contact) and @state == :swinging {
+    (@half == :up) == (contact.ticks_ago * (2.0 * frequency(@setup, :down) * tick) >= 1.0)
+  }
+
+  claim if result is not none and @half == :up { frequency(@setup, :down) > 23_999.0 }
+
+  progress = @progress + passing
   if progress < 1.0 {
     @progress = fraction(progress)
     return none
   }
 
-  ticks_ago = fraction((progress - 1.0) / pace)
+  ticks_ago = fraction((progress - 1.0) / @pace())
   @turn(ticks_ago)
   if @half == :up { return none }
 
@@ -242,8 +259,12 @@ fn Motion.swing_on(edit self, ticks: Fraction) -> Contact? {
 // A strip that's slid right in can dip and lift off again within the tick that it landed in. The
 // finger keeps the lifted half longer than a tick, so it can't land a second time.
 fn Motion.finish_quick_dip(edit self, ticks_since_landing: Fraction) {
+  proved require @half == :down
+  claim if frequency(old @setup, :down) <= 23_999.0 { identical(self, old self) }
+
   pace = @pace()
   progress = ticks_since_landing * pace
+  prove if frequency(@setup, :down) <= 23_999.0 { pace <= 0.99999 and progress < 1.0 }
   if progress >= 1.0 { @turn(fraction((progress - 1.0) / pace)) }
 }
 
@@ -263,6 +284,9 @@ fn Motion.shake_coin(edit self, place: Place, height_before: F64) -> Fraction? {
 }
 
 fn Motion.slide(edit self) {
+  claim @setup == Setup { ..old @setup, overhang: @setup.overhang }
+  claim if old @setup.overhang == @goal { identical(self, old self) }
+
   distance = @goal - @setup.overhang
   if distance == 0.0 { return }
   @setup =
@@ -275,6 +299,9 @@ fn Motion.pace(self) -> F64 { 2.0 * frequency(@setup, @half) * tick }
 // Begins the other half of the cycle. The strip is flat at this moment, so its swing can shrink
 // without a jump in its shape.
 fn Motion.turn(edit self, ticks_ago: Fraction) {
+  // A lift never ends in the tick that it began in, so no landing is passed over.
+  claim if @half == :up { @progress == ticks_ago * @pace() and @progress < 1.0 }
+
   seconds = 0.5 / frequency(@setup, @half)
   loss = fading(@setup) * seconds + (if @half == :up { slap_loss(@setup) } else { 0.0 })
   @swing = fraction(@swing * (-loss).exp())

@@ -50,6 +50,9 @@ pub fn frequency(setup: Setup, half: Half) -> F64 {
   claim solves_beam(result, setup.strip.rigidity(), swinging_grams(setup, free), free)
   claim 0.5 <= result <= 130_000.0
 
+  // A lift lasts longer than a sample of sound, though a dip may not.
+  claim if half == :up { result <= 23_000.0 }
+
   length = free_length(setup, half)
   beam_hertz(setup.strip.rigidity(), swinging_grams(setup, length), length)
 }

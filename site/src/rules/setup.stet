@@ -33,6 +33,7 @@ pub fn Setup.reach(self) -> F64 { @overhang + @hold }
 // The strip stops just where it's put, unless that's past the end of its travel.
 pub fn Setup.slid_to(self, overhang: F64) -> Setup {
   claim if @strip.shortest() <= overhang <= @strip.longest() { result.overhang == overhang }
+  claim if overhang < @strip.shortest() { result.overhang == @strip.shortest() }
   claim result == Setup { ..self, overhang: result.overhang }
 
   Setup { ..self, overhang: within(overhang, @strip.shortest(), @strip.longest()) }

@@ -29,6 +29,10 @@ pub fn Strip.bowl_grams(self) -> F64 { @bowl * 0.24 }
 // The least that can hang over the edge. A bowl has to be clear of the desk.
 pub fn Strip.shortest(self) -> F64 { @bowl + 5.0 }
 
+claim every strip: Strip {
+  strip.shortest() == (if strip == :spoon { 55.0 } else { 5.0 })
+}
+
 // The most that can hang over the edge, which leaves enough on the desk to hold.
 pub fn Strip.longest(self) -> F64 { @length - 80.0 }
 
