@@ -54,7 +54,7 @@ async function checkHighPitches(page) {
   await page.click("Wooden ruler")
   await page.slide("Over the edge", 30.0123)
   await page.slide("Finger from the edge", 4)
-  const blows = await expectMatch(page, "Twang", "The highest pitch")
+  const blows = await expectMatch(page, "Twang", "A buzz of 1,500 Hz")
 
   // The audio thread kept that length exactly. The strip can be grabbed to 30 mm past its tip.
   const reach = await page.read(`document.querySelector(".free-end").getAttribute("width")`)
