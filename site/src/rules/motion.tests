@@ -231,3 +231,15 @@ test "a slide passes through the lengths between, and not from step to step" {
     expect before - 0.002 < strip.setup.overhang < before
   }
 }
+
+test "a coin on a strip that's slid right in still rattles, and stays near it" {
+  strip = each(Strip.plastic_ruler, Strip.wooden_ruler, Strip.hacksaw_blade)
+  setup = Setup { strip, overhang: 5.0, hold: each(10.0, 24.0, 60.0), coin: 12.0 }
+  var moving = twanged(setup)
+  while moving.state == :swinging {
+    _ = moving.step()
+    expect moving.coin.hop < highest_bounce(setup)
+  }
+
+  expect moving.contacts / 4 < moving.clinks < moving.contacts * 4
+}
