@@ -115,11 +115,17 @@ async function openPage(send, url, prepare) {
     await command("Page.bringToFront")
     await until(`!document.hidden`)
   }
+  const load = async (method, params) => {
+    await read(`window.isReady = false`)
+    await command(method, params)
+    await until(`window.isReady && document.querySelector("button")`)
+  }
+  const reload = () => load("Page.reload")
+  const close = () => send("Target.closeTarget", { targetId })
   await command("Page.enable")
   await command("Page.addScriptToEvaluateOnNewDocument", { source: `(${prepare})()` })
-  await command("Page.navigate", { url })
-  await until(`window.isReady && document.querySelector("button")`)
-  return { read, until, click, slide, show }
+  await load("Page.navigate", { url })
+  return { read, until, click, slide, show, reload, close }
 }
 
 // Presses a button that twangs, does `meanwhile`, and waits for the sound to die away.

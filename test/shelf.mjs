@@ -5,6 +5,17 @@ import { figure, findBlows } from "./chromium.mjs"
 // The slaps that the newest take lists, or else the one that was sent.
 export const listed = page => figure(page, ".facts span:last-child")
 
+// Each take on the shelf, as in "Take 1: 3.9 s · 148 slaps".
+export const shelfShown = page => page.read(`[...document.querySelectorAll(".shelf .summary")]
+  .map(take => [...take.children].map(part => part.textContent).join(": "))`)
+
+export async function deleteNewest(page) {
+  await page.click("Delete")
+  await page.until(`document.querySelector("dialog[open]")`)
+  await page.read(`[...document.querySelectorAll("dialog button")]
+    .find(button => button.textContent === "Delete").click()`)
+}
+
 // Waits for the desk to fall quiet. It returns the samples at which blows were heard, counted from
 // the first, and what the total has grown by.
 export async function listenTo(page, perform) {

@@ -1,0 +1,49 @@
+#!/usr/bin/env node
+// Lets recordings reach 30 seconds in hidden tabs, in Chromium with the sound on. Each check takes
+// that long, so they run at the same time, each in a browser of its own.
+import assert from "node:assert/strict"
+import { setTimeout as sleep } from "node:timers/promises"
+import { figure, inChromium } from "./chromium.mjs"
+import { shelfShown } from "./shelf.mjs"
+
+const oneTwang = "Take 1: 3.9 s · 148 slaps"
+
+async function startRecording(page) {
+  await page.show()
+  await page.click("Record")
+  await page.click("Twang")
+  await page.until(`document.querySelector(".blur")`)
+}
+
+async function recordUnseen(open) {
+  const [other, page] = [await open(), await open()]
+  await startRecording(page)
+  await sleep(2000)
+  await other.show()
+  await sleep(31_000)
+  assert.deepEqual(await shelfShown(other), [oneTwang], "33 seconds after the twang")
+  return { other, page }
+}
+
+async function checkClosedUnseen(open) {
+  const { other, page } = await recordUnseen(open)
+  await page.close()
+  await other.reload()
+  await other.until(`document.querySelector(".facts")`)
+  assert.deepEqual(await shelfShown(other), [oneTwang])
+}
+
+async function checkGoingBack(open) {
+  const { page } = await recordUnseen(open)
+  await page.show()
+  await sleep(1000)
+  assert.equal(await page.read(`document.querySelector(".recorder button").textContent`), "Record")
+  assert.equal(await figure(page, ".total"), 148)
+  assert.deepEqual(await shelfShown(page), [oneTwang])
+}
+
+const checks = [checkClosedUnseen, checkGoingBack].map(inChromium)
+
+// Every browser is closed before a failure ends the script.
+await Promise.allSettled(checks)
+await Promise.all(checks)
