@@ -4,6 +4,7 @@
 import assert from "node:assert/strict"
 import { setTimeout as sleep } from "node:timers/promises"
 import { figure, inChromium } from "./chromium.mjs"
+import { switchSound } from "./interruptions.mjs"
 import { shelfShown } from "./shelf.mjs"
 
 const oneTwang = "Take 1: 3.9 s · 148 slaps"
@@ -42,7 +43,40 @@ async function checkGoingBack(open) {
   assert.deepEqual(await shelfShown(page), [oneTwang])
 }
 
-const checks = [checkClosedUnseen, checkGoingBack].map(inChromium)
+// Each is on another strip, and is doing something else when its tab is hidden.
+const performances = {
+  "Wooden ruler": page => page.until(`!document.querySelector(".blur")`),
+  "Spoon": page => page.click("A bit of Grieg"),
+  "Hacksaw blade": page => page.slide("Over the edge", 200),
+}
+
+// Every one of them has to be kept once, with the slaps that its own tab counted.
+async function checkSeveralAtOnce(open) {
+  const pages = []
+  for (const [strip, perform] of Object.entries(performances)) {
+    const page = await open()
+    await page.click(strip)
+    await startRecording(page)
+    await perform(page)
+    pages.push(page)
+  }
+  const other = await open()
+  await switchSound(other, pages[0], "on", "off")
+  await switchSound(other, pages[0], "off", "on")
+  await sleep(32_000)
+  const kept = await shelfShown(other)
+  const totals = []
+  for (const page of pages) {
+    await page.show()
+    await sleep(300)
+    totals.push(await figure(page, ".total"))
+    assert.deepEqual(await shelfShown(page), kept)
+  }
+  const slaps = kept.map(take => Number(take.split("·")[1].replace(/\D/g, "")))
+  assert.deepEqual(slaps.sort(), totals.sort())
+}
+
+const checks = [checkClosedUnseen, checkGoingBack, checkSeveralAtOnce].map(inChromium)
 
 // Every browser is closed before a failure ends the script.
 await Promise.allSettled(checks)

@@ -1,9 +1,10 @@
 #!/usr/bin/env node
-// Deletes a take in Chromium while a hidden tab is playing it aloud.
+// Ends a take or a recording in Chromium, in a tab that's hidden and so gets no frames.
 import assert from "node:assert/strict"
 import { setTimeout as sleep } from "node:timers/promises"
 import { expectMatch, figure, findBlows, inChromium } from "./chromium.mjs"
-import { deleteNewest, listed } from "./shelf.mjs"
+import { switchSound } from "./interruptions.mjs"
+import { deleteNewest, listed, shelfShown } from "./shelf.mjs"
 
 async function recordThreeTwangs(page) {
   await page.click("Record")
@@ -19,11 +20,11 @@ async function recordThreeTwangs(page) {
 }
 
 // Returns how many slaps were heard, which have to be just those that the total has grown by.
-async function playAndDelete(page, other, milliseconds) {
+async function playAndDelete(page, other) {
   const before = await figure(page, ".total")
   await page.read("heard.length = 0")
   await page.click("Play take")
-  await sleep(milliseconds)
+  await sleep(1000)
   await other.show()
   await deleteNewest(other)
   await sleep(2000)
@@ -37,10 +38,33 @@ async function playAndDelete(page, other, milliseconds) {
   return blows.length
 }
 
-await inChromium(async open => {
-  const [other, page] = [await open(), await open()]
+async function checkDeleted(page, other) {
   await recordThreeTwangs(page)
-  const heard = await playAndDelete(page, other, 1000)
+  const heard = await playAndDelete(page, other)
   assert(0 < heard && heard < 200, `${heard} slaps were heard`)
   assert.equal((await expectMatch(page, "Twang", "The twang after that")).length, 148)
+}
+
+// The button is pressed by a script, which stands for a press just after the tab's last frame.
+async function checkEndedBy(page, other, button) {
+  const before = await shelfShown(other)
+  await page.click("Record")
+  await page.click("Twang")
+  await page.until(`document.querySelector(".blur")`)
+  await other.show()
+  await page.read(`[...document.querySelectorAll("button")]
+    .find(button => button.textContent === "${button}").click()`)
+  await other.until(`document.querySelectorAll(".facts").length > ${before.length}`)
+  await page.show()
+  await page.until(`!document.querySelector(".blur, progress")`)
+  for (const tab of [page, other]) assert.deepEqual((await shelfShown(tab)).slice(1), before, button)
+}
+
+await inChromium(async open => {
+  const [other, page] = [await open(), await open()]
+  await checkDeleted(page, other)
+  for (const [from, to] of [["on", "off"], ["off", "on"]]) {
+    await switchSound(page, page, from, to)
+    for (const button of ["Stop", "Play take"]) await checkEndedBy(page, other, button)
+  }
 })

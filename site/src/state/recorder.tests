@@ -56,6 +56,23 @@ test "a recording ends by itself 30 seconds after its first twang" {
   expect total_shown(tab) == "{slaps} in all"
 }
 
+test "with the sound off, a hidden recording waits" {
+  set_time_limit(2m)
+  (tab, other) = (open_slow_desk(), open_slow_desk())
+  tab.click("Record")
+  tab.click("Twang")
+  wait(2s)
+  tab.hide()
+  before = (tab.texts(role(:timer)), total_shown(tab))
+  wait(35s)
+  expect (tab.texts(role(:timer)), total_shown(tab)) == before and shelf_shown(other) == []
+  tab.show()
+  wait(3s)
+  tab.click("Stop")
+  settle_slowly()
+  expect shelf_shown(other) == ["Take 1 3.9 s · 148 slaps"] and total_shown(tab) == "148 in all"
+}
+
 test "starting a recording ends a trick, and so does stopping one" {
   tab = open_slow_desk()
   for button in ["Record", "Stop"] {

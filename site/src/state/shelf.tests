@@ -118,6 +118,24 @@ test "a take goes on playing when another tab renames it, and stops when that de
   expect not is_buzzing(tab)
 }
 
+test "whenever a hidden tab's take is deleted, it stops, and adds just the slaps that it had played" {
+  set_time_limit(3m)
+  (tab, other) = (open_slow_desk(), open_slow_desk())
+  record_twang(tab, 2s)
+  tab.click("Play take")
+  wait(each(0s, 300ms, 1900ms))
+  tab.hide()
+  played = total_shown(tab)
+  wait(each(0s, 3s))
+  delete_take(other, "Take 1")
+  wait(each(0s, 1750ms))
+  tab.show()
+  for _ in 0..2 {
+    settle_slowly()
+    expect not is_buzzing(tab) and total_shown(tab) == played
+  }
+}
+
 test "a take that couldn't be stored outlasts another tab's changes, and is stored with the next" {
   (tab, other) = (open_slow_desk(), open_slow_desk())
   tab.set_storage_full(true)
