@@ -1,6 +1,7 @@
 // What's on the desk now, and the orders that are on their way to it.
 import browser
 import sound
+import tab
 import worker { Kept }
 import ./recorder
 import ./speaker
@@ -17,6 +18,9 @@ const firm_pull = Bend { half: :down, amount: 0.9 }
 // A browser may say that it's playing while its device takes no samples. After this many seconds of
 // that, the twang goes on in silence until it takes some again.
 const longest_stall = 0.4
+
+// How often a hidden tab looks at its recording. A browser may stretch that to a second.
+const hidden_look_gap = 250ms
 
 // What the player or a take has asked for. A swinging strip takes a moment to glide there.
 pub var arranged = Setup {}
@@ -56,6 +60,11 @@ pub live elapsed = if @deck.is_running() and @commands.all(command => command is
 }
 
 live is_busy = is_moving() or not @commands.is_empty()
+
+// A hidden tab gets no frames, but its commands still have to be obeyed, and a recording that the
+// audio thread goes on with has to be kept when it ends.
+live is_needed_unseen =
+  not tab.visible and (not @commands.is_empty() or (@deck.mode == :recording and speaker.is_wanted))
 
 fn is_moving() -> Bool { @strip.state == :swinging or @deck.is_running() }
 
@@ -119,7 +128,7 @@ task keep_time {
 }
 
 fn play_silently() {
-  loop { move_silently(await next_busy_frame()) }
+  loop { move_silently(await next_turn()) }
 }
 
 // This returns only if the browser can't make sound.
@@ -131,7 +140,7 @@ fn play_aloud() {
   node.connect(context.destination)
   var is_aloud = false, stalled_for = 0.0
   loop {
-    seconds = if is_aloud { await next_frame_or_mute() } else { await next_busy_frame() }
+    seconds = if is_aloud { await next_turn_or_mute() } else { await next_turn() }
     if not is_moving() { stalled_for = 0.0 }
     is_on = speaker.is_wanted and context.state == :running
     if is_on and not is_aloud and stalled_for >= longest_stall {
@@ -198,7 +207,7 @@ action go_on_if_unanswered() {
 
   await sleep(1s)
   performance = @performances
-  while is_going_on(performance) { move_silently(await next_busy_frame()) }
+  while is_going_on(performance) { move_silently(await next_turn()) }
 
   // A frame's orders come after its ticks, so any new twang hasn't slapped yet.
   @total_unanswered = @strip.total_contacts
@@ -210,9 +219,9 @@ fn is_going_on(performance: Int) -> Bool {
 }
 
 // Another tab can switch the sound off while this one is hidden, and gets no frames.
-fn next_frame_or_mute() -> F64 {
+fn next_turn_or_mute() -> F64 {
   await race(
-    () => await next_busy_frame(),
+    () => await next_turn(),
     () => {
       await until not speaker.is_wanted
       0.0
@@ -220,14 +229,25 @@ fn next_frame_or_mute() -> F64 {
   )
 }
 
-// Waits until there's something to do, and returns the seconds since the frame before.
-fn next_busy_frame() -> F64 {
+// Waits until there's something to do, and returns the seconds since the frame before. That's zero
+// in a hidden tab, where a silent strip waits.
+fn next_turn() -> F64 {
   await until @is_busy
-  now = await Window.next_frame()
-  (now - replace(edit @last_frame, now)) / 1000.0
+  await race(
+    () => {
+      now = await Window.next_frame()
+      (now - replace(edit @last_frame, now)) / 1000.0
+    },
+    () => {
+      await until @is_needed_unseen
+      if @commands.is_empty() { await sleep(hidden_look_gap) }
+      0.0
+    },
+  )
 }
 
 fn move_silently(seconds: F64) {
+  if seconds == 0.0 and @commands.is_empty() { return }
   var moved = copy @strip
 
   // A hidden tab gets no frames, so a long gap counts as a short one.
