@@ -87,6 +87,13 @@ pub fn drag_to(tab: BrowserTab, x: F64, y: F64) {
   settle()
 }
 
+pub fn swipe(tab: BrowserTab, from: (F64, F64), to: (F64, F64)) {
+  tab.finger_down(scene, from.0, from.1)
+  tab.finger_move(scene, to.0, to.1)
+  tab.finger_up()
+  settle()
+}
+
 // Whether any line between these points is in the wood, where x is below zero and y is above it, as
 // it is on the screen. A drawing's figures are rounded to hundredths.
 pub fn enters_wood(points: [Point]) -> Bool {

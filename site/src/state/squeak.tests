@@ -1,8 +1,8 @@
 // Sliding a strip right in, and back out.
 import test_tabs { BrowserTab, becomes_true, css, wait }
 import ../page_helpers {
-  amount_of, drag_to, is_buzzing, open_desk, pitch_shown, press_at, scene, set_slider, settle,
-  slaps_shown, total_shown,
+  amount_of, drag_to, is_buzzing, open_desk, pitch_shown, press_at, set_slider, settle, slaps_shown,
+  swipe, total_shown,
 }
 
 with test_tabs
@@ -90,13 +90,6 @@ test "the arrows, a drag and the slider all take a buzzing strip to 5 mm" {
   expect is_buzzing(tab) and overhang_shown(tab) == "5.0 mm" and pitch_shown(tab) == "316.2 Hz"
 }
 
-fn swipe(tab: BrowserTab, from: F64, to: F64, y: F64) {
-  tab.finger_down(scene, from, y)
-  tab.finger_move(scene, to, y)
-  tab.finger_up()
-  settle()
-}
-
 test "on a phone, a strip that's dragged right in can be taken hold of and dragged out" {
   set_time_limit(3m)
   tab = open_desk()
@@ -112,9 +105,9 @@ test "on a phone, a strip that's dragged right in can be taken hold of and dragg
 
   // These are by its shaft, from just past its tip, and by its tip or the corner of that.
   for (x, y) in [(-80.0, 0.0), (20.0, 0.0), if is_crowded { (1.0, 9.0) } else { (3.0, -2.0) }] {
-    swipe(tab, 60.0, -100.0, 0.0)
+    swipe(tab, (60.0, 0.0), (-100.0, 0.0))
     expect overhang_shown(tab) == "5.0 mm"
-    swipe(tab, x, x + 110.0, y)
+    swipe(tab, (x, y), (x + 110.0, y))
     expect amount_of(tab, "Over the edge").is_near(115.0, 0.7) and slaps_shown(tab) == 0
   }
 }

@@ -1,0 +1,75 @@
+// Which touches scroll the page, and what a phone that's held sideways has in view.
+import test_tabs { BrowserTab, css, open_blank_tab, wait }
+import ../page_helpers { amount_of, is_buzzing, scene, settle_slowly, swipe, total_shown }
+
+with test_tabs
+
+const sideways = [(844, 390), (800, 360), (667, 375)]
+
+fn open_phone(width: Int, height: Int) -> BrowserTab {
+  tab = open_blank_tab()
+  tab.add_touch_screen()
+  tab.store(:local, "sound", "false")
+  tab.resize(width, height)
+  tab.visit("/")
+  tab.set_frame_rate(10)
+  tab
+}
+
+fn scrolled(tab: BrowserTab) -> F64 { -tab.bounding_box(css("main")).y }
+
+fn expect_board_fits(tab: BrowserTab, width: Int, height: Int) {
+  board = tab.bounding_box(css(".board"))
+  expect board.height <= F64(height) and board.width <= F64(width)
+  parts = tab.bounding_boxes(css(".pitch, .slaps, .twang, .hint"))
+  for i, part in parts {
+    expect board.x <= part.x and part.x + part.width <= board.x + board.width
+    expect board.y <= part.y and part.y + part.height <= board.y + board.height
+    for other in parts[..i] { expect not part.overlaps(other) }
+  }
+
+  for thing in tab.bounding_boxes(css(".desk-top, .desk-front, .leg, .hand, .strip, .load")) {
+    expect not parts.any(part => part.overlaps(thing))
+  }
+}
+
+test "a phone that's held sideways opens on the whole desk, with nothing overlapping" {
+  set_time_limit(2m)
+  (width, height) = each(sideways)
+  tab = open_phone(width, height)
+  expect_board_fits(tab, width, height)
+  board = tab.bounding_box(css(".board"))
+  expect board.y + board.height <= F64(height)
+}
+
+test "swipes up the blackboard and the page below it reach the shelf" {
+  set_time_limit(2m)
+  (width, height) = each(sideways)
+  tab = open_phone(width, height)
+  swipe(tab, (200.0, 30.0), (200.0, -140.0))
+  expect scrolled(tab) > 150.0
+  for _ in 0..6 {
+    // The middle of the window may have a slider, so this is just inside the cards.
+    bottom = scrolled(tab) + F64(height) - 20.0
+    tab.finger_down(css("main"), 18.0, bottom)
+    tab.finger_move(css("main"), 18.0, bottom - 300.0)
+    tab.finger_up()
+  }
+
+  shelf = tab.bounding_box(css(".shelf"))
+  expect shelf.y + shelf.height <= F64(height) and total_shown(tab) == "0 in all"
+}
+
+test "sliding the ruler, pulling its tip and carrying the coin all work, and scroll nothing" {
+  set_time_limit(2m)
+  (width, height) = each(sideways)
+  tab = open_phone(width, height)
+  swipe(tab, (-120.0, 0.0), (-140.0, -30.0))
+  expect amount_of(tab, "Over the edge").is_near(100.0, 0.7)
+  swipe(tab, (-105.0, 26.0), (-105.0, -40.0))
+  swipe(tab, (-105.0, 26.0), (60.0, -5.0))
+  expect tab.is_checked("Coin") and amount_of(tab, "Coin from the tip").is_near(40.0, 0.7)
+  swipe(tab, (95.0, 0.0), (95.0, -25.0))
+  settle_slowly()
+  expect is_buzzing(tab) and scrolled(tab) == 0.0
+}
