@@ -35,6 +35,12 @@ function tapSpeakers() {
   }
 }
 
+// This can run in its place, for a browser that has no sound.
+export function removeSpeakers() {
+  window.heard = []
+  window.isReady = delete window.AudioContext
+}
+
 // The samples at which blows land, at any pitch. site/src/rules/listening.tests says how it works.
 export function findBlows(samples) {
   const notches = 15
@@ -125,7 +131,7 @@ async function openPage(send, url, prepare) {
   await command("Page.enable")
   await command("Page.addScriptToEvaluateOnNewDocument", { source: `(${prepare})()` })
   await load("Page.navigate", { url })
-  return { read, until, click, slide, show, reload, close }
+  return { read, until, click, slide, show, reload, close, command }
 }
 
 // Presses a button that twangs, does `meanwhile`, and waits for the sound to die away.

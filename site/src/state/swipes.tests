@@ -1,6 +1,7 @@
-// Which touches scroll the page, and what a phone that's held sideways has in view.
-import test_tabs { BrowserTab, css, open_blank_tab, wait }
-import ../page_helpers { amount_of, is_buzzing, scene, settle_slowly, swipe, total_shown }
+// The desk on a phone that's held sideways. Scrolling keeps real time, so test/swipes.mjs tries
+// that.
+import test_tabs { BrowserTab, css, open_blank_tab }
+import ../page_helpers { amount_of, drag_to, is_buzzing, press_at, scene, settle_slowly, swipe }
 
 with test_tabs
 
@@ -42,22 +43,16 @@ test "a phone that's held sideways opens on the whole desk, with nothing overlap
   expect board.y + board.height <= F64(height)
 }
 
-test "swipes up the blackboard and the page below it reach the shelf" {
-  set_time_limit(2m)
-  (width, height) = each(sideways)
-  tab = open_phone(width, height)
-  swipe(tab, (200.0, 30.0), (200.0, -140.0))
-  expect scrolled(tab) > 150.0
-  for _ in 0..6 {
-    // The middle of the window may have a slider, so this is just inside the cards.
-    bottom = scrolled(tab) + F64(height) - 20.0
-    tab.finger_down(css("main"), 18.0, bottom)
-    tab.finger_move(css("main"), 18.0, bottom - 300.0)
-    tab.finger_up()
+test "on a screen of any shape, the board fits in the window, with nothing overlapping" {
+  set_time_limit(3m)
+  tab = open_phone(390, 800)
+  tab.click("Coin")
+  for height in [240, 300, 340, 412, 600] {
+    for width in [450, 520, 568, 740, 900, 932, 1366] {
+      tab.resize(width, height)
+      expect_board_fits(tab, width, height)
+    }
   }
-
-  shelf = tab.bounding_box(css(".shelf"))
-  expect shelf.y + shelf.height <= F64(height) and total_shown(tab) == "0 in all"
 }
 
 test "sliding the ruler, pulling its tip and carrying the coin all work, and scroll nothing" {
@@ -72,4 +67,19 @@ test "sliding the ruler, pulling its tip and carrying the coin all work, and scr
   swipe(tab, (95.0, 0.0), (95.0, -25.0))
   settle_slowly()
   expect is_buzzing(tab) and scrolled(tab) == 0.0
+}
+
+test "near the free end, a finger can still tap and slide, and a mouse can still pull" {
+  set_time_limit(2m)
+  tab = open_phone(390, 800)
+  swipe(tab, (100.0, -45.0), (80.0, -45.0))
+  expect amount_of(tab, "Over the edge").is_near(100.0, 0.7) and not is_buzzing(tab)
+  tab.finger_down(scene, 80.0, 40.0)
+  tab.finger_up()
+  settle_slowly()
+  expect is_buzzing(tab)
+  press_at(tab, 80.0, -45.0)
+  drag_to(tab, 80.0, -25.0)
+  settle_slowly()
+  expect tab.is_visible("Ready to let go")
 }
