@@ -71,6 +71,11 @@ hgroup p { color: var(--muted-foreground) }
 
 .twang:active { translate: 0 2px; box-shadow: 0 1px 0 #b08a17 }
 
+/* On a small board, Twang goes under the desk, clear of the hints and of a long strip's dip. */
+@media (max-width: 520px), (orientation: landscape) and (max-height: 500px) {
+  .twang { right: auto; left: 10px; bottom: 9px; min-height: 0; padding-block: 0.45em }
+}
+
 .tricks { grid-area: tricks; display: flex; flex-wrap: wrap; align-items: center; gap: 8px }
 .tricks h2 { margin: 0 4px 0 0; font-size: 1.1rem }
 .tricks button, main > header > button { border: 1px solid var(--border); border-radius: 99px; background: var(--card) }
@@ -95,7 +100,6 @@ hgroup p { color: var(--muted-foreground) }
 
 @media (max-width: 520px) {
   .board { margin-inline: -10px; border-radius: 0 }
-  .twang { right: auto; left: 10px; bottom: 9px; min-height: 0; padding-block: 0.45em }
   .tricks { display: grid; grid-template-columns: 1fr 1fr }
   .tricks h2 { grid-column: 1 / -1 }
 }
@@ -104,4 +108,14 @@ hgroup p { color: var(--muted-foreground) }
 @media (max-width: 520px) and (orientation: portrait) {
   .board { position: sticky; top: 0; z-index: 1 }
   html { scroll-padding-top: 60vw }
+}
+
+/* In a low window the board shrinks to fit under the heading. Below 240 pixels Twang would cover
+   the desk, so then it takes up to the whole window. */
+@media (orientation: landscape) {
+  .board {
+    --tallest: max(100svh - 5.5rem, min(100svh, 240px));
+    width: min(100%, var(--tallest) * 440 / 250);
+    margin-inline: auto;
+  }
 }

@@ -15,11 +15,13 @@ const shortest_pull = 22.0
 // When a pull goes this far past a full bend, the tip slips off.
 const slips_at = 1.3
 
-pub type Part = free_end | shaft | finger | load(Load)
+// A finger on the blackboard `near_free_end` can tap or slide it, but going up or down scrolls.
+pub type Part = free_end | near_free_end | shaft | finger | load(Load)
 
 type Grip =
   // The free end can be tapped, pulled or slid, and the first movement says which.
-  | undecided(from: Point)
+  | undecided(from: Point, can_pull: Bool)
+  | scrolling
   | pulling(from_y: F64)
   | sliding(offset: F64)
   | holding(offset: F64)
@@ -40,7 +42,7 @@ pub fn press(pointer: Int, part: Part, at: Point) {
   }
 
   @grips[pointer] = match part {
-    :free_end => :undecided(at)
+    :free_end | :near_free_end => :undecided(at, part == :free_end)
     :shaft => sliding_from(at)
     :finger => :holding(desk.arranged.hold + at.x)
     :load(load) => :touching(load, at)
@@ -72,9 +74,12 @@ pub fn move(pointer: Int, to: Point) {
     desk.arranged == (old desk.arranged).held_at(offset - to.x) and identical(@grips, old @grips)
   }
 
-  if @grips.get(pointer) is some(:undecided(from)) { @grips[pointer] = decide(from, to) }
+  if @grips.get(pointer) is some(:undecided(from, can_pull)) {
+    @grips[pointer] = decide(from, to, can_pull)
+  }
+
   match @grips.get(pointer) else return {
-    :undecided(_) => {}
+    :undecided(_, _) | :scrolling => {}
     :pulling(from_y) => pull(pointer, to.y - from_y, to)
     :sliding(offset) => desk.slide_to(to.x + offset)
     :holding(offset) => desk.arrange(desk.arranged.held_at(offset - to.x))
@@ -96,10 +101,11 @@ fn carry(pointer: Int, load: Load, to: Point) {
   }
 }
 
-fn decide(from: Point, to: Point) -> Grip {
-  if is_tap(from, to) { return :undecided(from) }
+fn decide(from: Point, to: Point, can_pull: Bool) -> Grip {
+  if is_tap(from, to) { return :undecided(from, can_pull) }
   (across, down) = ((to.x - from.x).abs(), (to.y - from.y).abs())
-  if across > 1.5 * down { sliding_from(from) } else { :pulling(from.y) }
+  if across > 1.5 * down { return sliding_from(from) }
+  if can_pull { :pulling(from.y) } else { :scrolling }
 }
 
 // Once the tip has slipped off, the same drag slides the strip. So one stroke can make the swoop.
@@ -115,7 +121,7 @@ fn pull(pointer: Int, distance: F64, at: Point) {
 
 pub fn lift(pointer: Int) {
   match @grips.swap_remove(pointer) else return {
-    :undecided(_) => desk.twang()
+    :undecided(_, _) => desk.twang()
     :pulling(_) => desk.release()
     :touching(load, _) => loads.set_on(load, not loads.is_on(load))
     else => {}

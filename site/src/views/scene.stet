@@ -1,10 +1,11 @@
 // The desk, in front of the classroom's blackboard.
-import ./drawing { coordinates, project, scene_height, scene_left, scene_top, scene_width }
+import ./drawing { coordinates, polygon, project, scene_height, scene_left, scene_top, scene_width }
 import ./load_art { CoinArt, PuttyArt, coin_lift, standing_on }
 import ../state/loads { Load }
 import ./room { Desk, Hand }
 import ./strip_art { Blur, StripArt }
-import ../rules/shape { Point }
+import ../rules/setup { Setup }
+import ../rules/shape { Bend, Point, height }
 import ../state/desk
 import ../state/pointers { Part }
 
@@ -52,6 +53,11 @@ pub view Scene() {
       y="-55"
       width={@setup.overhang + 30.0}
       height="105"
+      on.pointerdown={@pressed = if event.touch or event.pen { :near_free_end } else { :free_end }}
+    />
+    <polygon
+      class="zone within-touch"
+      points={within_touch(@setup, desk.strip.swing)}
       on.pointerdown={@pressed = :free_end}
     />
     for load in Load.all {
@@ -75,6 +81,24 @@ pub view Scene() {
       <Hand/>
     </g>
   </svg>
+}
+
+// How far a finger can miss the strip and still pull it. That makes it 44 pixels thick on a phone.
+const fingertip = 25.0
+
+// The outline of everywhere that the free end swings, and a fingertip more.
+fn within_touch(setup: Setup, swing: F64) -> Text {
+  polygon(
+    alongside(setup, Bend { half: :up, amount: swing }, -fingertip)
+      + alongside(setup, Bend { half: :down, amount: swing }, fingertip).reversed()
+  )
+}
+
+fn alongside(setup: Setup, bend: Bend, below: F64) -> List<Point> {
+  List.filled_by(9, i => {
+    x = (setup.overhang + fingertip) * F64(i) / 8.0
+    Point { x, y: below - height(setup, bend, min(x, setup.overhang)) }
+  })
 }
 
 // A load is on the strip, in the player's hand or waiting on the desk.
