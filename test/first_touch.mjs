@@ -2,7 +2,7 @@
 // Pulls the tip on a page that has only just been opened, when Chromium allows it no sound yet.
 import assert from "node:assert/strict"
 import { setTimeout as sleep } from "node:timers/promises"
-import { figure, inChromium, removeSpeakers } from "./chromium.mjs"
+import { figure, inChromium, isSounding, removeSpeakers } from "./chromium.mjs"
 import { switchSound } from "./interruptions.mjs"
 import { onScreen, openPhone, touch } from "./phone.mjs"
 import { listenTo } from "./shelf.mjs"
@@ -43,12 +43,63 @@ async function checkFirstPulls(open) {
   await page.close()
 }
 
+async function pullWith(page, pointerType) {
+  const send = async (type, y) => page.command("Input.dispatchMouseEvent",
+    { type, ...await onScreen(page, 115, y), button: "left", pointerType })
+  await send("mousePressed", 0)
+  await send("mouseMoved", 80)
+  return { lift: () => send("mouseReleased", 80) }
+}
+
+// Each way to begin returns whatever is still pressed.
+const openings = {
+  "A pull that goes on into a slide": async page => {
+    const finger = await pullTip(page, 60)
+    await finger.move(-60, 0)
+    return finger
+  },
+  "A lift": page => pullTip(page, -90),
+  "A gentle pull": page => pullTip(page, 20),
+  "A tap": page => pullTip(page, 0),
+  "A pen's pull": page => pullWith(page, "pen"),
+  // A finger that has scrolled doesn't count as having lifted.
+  "A pull after a scroll": async page => {
+    const finger = await touch(page, await onScreen(page, 200, -60))
+    await finger.move(0, 60)
+    await finger.lift()
+    return pullTip(page, 80)
+  },
+  "A pull after one that was interrupted": async page => {
+    await (await pullTip(page, 80)).cancel()
+    return pullTip(page, 80)
+  },
+  "A pull after the hand has been dragged": async page => {
+    const finger = await touch(page, await onScreen(page, -60, -45))
+    await finger.move(-20, 0)
+    await finger.lift()
+    return pullTip(page, 80)
+  },
+}
+
+// However a newcomer begins, they hear every slap that's counted.
+async function checkHeard(open, name) {
+  const page = await openPhone(open, 390, 800)
+  const { blows, added } = await listenTo(page, async () => {
+    const finger = await openings[name](page)
+    await sleep(700)
+    await letGo(page, finger)
+    await page.until(isSounding)
+    await sleep(200)
+    await page.click("Spoon")
+  })
+  assert(added > 0 && blows.length === added, `${name}: ${blows.length} heard, ${added} counted`)
+  await page.close()
+}
+
 async function checkMouse(open) {
   const page = await open()
-  const mouse = (type, at) => page.command("Input.dispatchMouseEvent", { type, ...at, button: "left" })
   const { blows, added } = await listenTo(page, async () => {
-    await mouse("mousePressed", await onScreen(page, 115, 0))
-    await mouse("mouseMoved", await onScreen(page, 115, 80))
+    await pullWith(page, "mouse")
     await page.until(isBuzzing)
   })
   assert.deepEqual([blows.length, added], [152, 152])
@@ -70,6 +121,7 @@ async function checkSlipsInSilence(open) {
 
 await inChromium(async open => {
   await checkFirstPulls(open)
+  for (const name of Object.keys(openings)) await checkHeard(open, name)
   await checkMouse(open)
   await checkSlipsInSilence(open)
 })
