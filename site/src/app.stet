@@ -27,8 +27,8 @@ claim before shelf.delete(_) { dialog.confirm returned true }
 
 view Page() {
   <main
-    on.pointerdown={speaker.wake()}
-    on.pointerup={speaker.wake()}
+    on.pointerdown={speaker.pointer_down(event)}
+    on.pointerup={speaker.pointer_up()}
     on.click={speaker.wake()}
     on.keydown={
       speaker.wake()

@@ -2,6 +2,7 @@
 // y running down the screen.
 import ./desk
 import ./loads { Load }
+import ./speaker
 import ../rules/setup { farthest_place }
 import ../rules/pitch { Half }
 import ../rules/shape { Bend, Point, fraction, travel }
@@ -109,11 +110,12 @@ fn decide(from: Point, to: Point, can_pull: Bool) -> Grip {
 }
 
 // Once the tip has slipped off, the same drag slides the strip. So one stroke can make the swoop.
+// It doesn't slip while the browser would keep that twang from being heard.
 fn pull(pointer: Int, distance: F64, at: Point) {
   half = if distance >= 0.0 { Half.down } else { Half.up }
   share = distance.abs() / max(travel(desk.arranged, half), shortest_pull)
   desk.pull(Bend { half, amount: fraction(share) })
-  if share > slips_at {
+  if share > slips_at and not speaker.waits_for_lift {
     desk.release()
     @grips[pointer] = sliding_from(at)
   }

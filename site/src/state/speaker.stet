@@ -9,6 +9,20 @@ pub live is_wanted = @choice.value
 pub var is_missing = false
 var audio: AudioContext? = none
 
+// A browser allows sound as soon as a mouse is pressed, but not until a finger or a pen has lifted.
+var is_allowed = false
+pub live waits_for_lift = @is_wanted and not @is_missing and not @is_allowed
+
+pub fn pointer_down(event: PointerEvent) {
+  if not (event.touch or event.pen) { @is_allowed = true }
+  wake()
+}
+
+pub fn pointer_up() {
+  @is_allowed = true
+  wake()
+}
+
 pub fn switch() { @choice.set(not @is_wanted) }
 
 // The context is made early, so that the first twang doesn't have to wait for it.
