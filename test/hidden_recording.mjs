@@ -12,6 +12,7 @@ const oneTwang = "Take 1: 3.9 s · 148 slaps"
 async function startRecording(page) {
   await page.show()
   await page.click("Record")
+  await page.until(`document.querySelector(".recorder.on")`)
   await page.click("Twang")
   await page.until(`document.querySelector(".blur")`)
 }

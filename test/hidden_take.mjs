@@ -8,6 +8,7 @@ import { deleteNewest, listed, shelfShown } from "./shelf.mjs"
 
 async function recordThreeTwangs(page) {
   await page.click("Record")
+  await page.until(`document.querySelector(".recorder.on")`)
   for (let i = 0; i < 3; i++) {
     await page.click("Twang")
     await page.until(`document.querySelector(".blur")`)
@@ -49,6 +50,7 @@ async function checkDeleted(page, other) {
 async function checkEndedBy(page, other, button) {
   const before = await shelfShown(other)
   await page.click("Record")
+  await page.until(`document.querySelector(".recorder.on")`)
   await page.click("Twang")
   await page.until(`document.querySelector(".blur")`)
   await other.show()

@@ -3,14 +3,23 @@
 import assert from "node:assert/strict"
 import { setTimeout as sleep } from "node:timers/promises"
 import { inChromium, removeSpeakers } from "./chromium.mjs"
-import { shelfShown } from "./shelf.mjs"
+import { deleteNewest, shelfShown, shownFragment } from "./shelf.mjs"
 
-// This runs in the page before its own script does. It refuses until `allow`, even after a reload.
+// These run in the page before its own script does. They refuse until `allow`, which outlasts a reload.
 function refuseToOpen() {
   const open = IDBFactory.prototype.open
   IDBFactory.prototype.open = function (...request) {
     if (!sessionStorage.isAllowed) throw new DOMException("No.", "UnknownError")
     return open.apply(this, request)
+  }
+}
+
+function refuseToRead() {
+  const transaction = IDBDatabase.prototype.transaction
+  IDBDatabase.prototype.transaction = function (stores, mode, options) {
+    const begun = transaction.call(this, stores, mode, options)
+    if (!sessionStorage.isAllowed && mode !== "readwrite") queueMicrotask(() => begun.abort())
+    return begun
   }
 }
 
@@ -33,6 +42,7 @@ const stored = () => sleep(500)
 async function recordTake(page) {
   const before = (await names(page)).length
   await page.click("Record")
+  await page.until(`document.querySelector(".recorder.on")`)
   await page.click("Twang")
   await page.until(`document.querySelector(".blur")`)
   await page.click("Stop")
@@ -54,4 +64,67 @@ async function checkThirdTake(open) {
   assert.equal((await names(page)).length, 3)
 }
 
+async function rename(page, name) {
+  await page.click("Rename")
+  await page.until(`document.querySelector("dialog input")`)
+  await page.read(`document.querySelector("dialog input").select()`)
+  await page.command("Input.insertText", { text: name })
+  await page.click("Save")
+  await stored()
+}
+
+async function keep(page) {
+  await page.click("Keep")
+  await stored()
+}
+
+// Each is done on a page that couldn't read "Mine" or the older "Take 1", and was sent "Mine" under
+// its old name. It gives the names that a reload has to show.
+const changes = [
+  [recordTake, ["Take 1", "Mine", "Take 1"]],
+  [async page => { await recordTake(page); await deleteNewest(page); await stored() }, ["Mine", "Take 1"]],
+  [keep, ["Mine", "Take 1"]],
+]
+
+// The page never says that there are no takes, and changes none that it hasn't read.
+async function checkChange(open, refuse, change, expected) {
+  const first = await open(removeSpeakers)
+  await recordTake(first)
+  await recordTake(first)
+  const fragment = await shownFragment(first)
+  await rename(first, "Mine")
+  await first.close()
+
+  const page = await open(refusing(refuse), fragment)
+  assert.deepEqual(await notices(page), [unread])
+  await allow(page)
+  await change(page)
+  assert.deepEqual(await notices(page), [unread])
+  await page.reload()
+  assert.deepEqual([await notices(page), await names(page)], [[], expected])
+
+  // A take that was kept twice is still just one take.
+  await deleteNewest(page)
+  await stored()
+  await page.reload()
+  assert.deepEqual([await notices(page), await names(page)], [[], expected.slice(1)])
+}
+
+// The shelf was empty when it was read, but can't be read again once another tab has added to it.
+async function checkRefusedLater(open) {
+  const page = await open(refusing(refuseToRead))
+  await allow(page)
+  await page.reload()
+  assert.deepEqual(await notices(page), [empty])
+  await page.read(`sessionStorage.clear()`)
+  await recordTake(await open(removeSpeakers))
+  assert.deepEqual(await notices(page), [unread])
+}
+
 await inChromium(checkThirdTake)
+await inChromium(checkRefusedLater)
+for (const [change, expected] of changes) {
+  for (const refuse of [refuseToOpen, refuseToRead]) {
+    await inChromium(open => checkChange(open, refuse, change, expected))
+  }
+}

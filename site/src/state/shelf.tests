@@ -147,3 +147,16 @@ test "a take that couldn't be stored outlasts another tab's changes, and is stor
   record_takes(tab, 1)
   expect names_shown(other).size == 3 and not tab.has_text(css(".shelf"), "won't store")
 }
+
+test "a take that this page can't make sense of isn't passed over in silence" {
+  tab = open_slow_desk()
+  readable = each(0, 1)
+  record_takes(tab, readable)
+  tab.store_file("takes/7", each("", "\{\}", "not a take").bytes)
+  tab.reload()
+  settle_slowly()
+  expect names_shown(tab).size == readable
+    and tab.texts(css(".shelf > p")) == [
+      "This page couldn't read the shelf, so takes may be missing. Reloading may bring them back.",
+    ]
+}
