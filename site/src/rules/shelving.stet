@@ -8,6 +8,29 @@ pub const capacity = 12
 pub data Shelved { item: Take, turn: Int }
 pub Shelved is Json
 
+// Keep can store a second copy of a take that it couldn't see. The first is the one that counts.
+pub fn first_copies(stored: [Shelved]) -> List<Shelved> {
+  claim every shelved in stored {
+    any first in result { first.item.id == shelved.item.id and first.turn <= shelved.turn }
+  }
+
+  claim every first in result { any shelved in stored { identical(first, shelved) } }
+  claim every later in 0..result.size {
+    every earlier in 0..later { result[earlier].item.id != result[later].item.id }
+  }
+
+  var firsts = List<Shelved>()
+  for shelved in stored {
+    if firsts.find_where(first => first.item.id == shelved.item.id) is some(at) {
+      if shelved.turn < firsts[at].turn { firsts[at] = shelved }
+    } else {
+      firsts.push(shelved)
+    }
+  }
+
+  firsts
+}
+
 pub fn newest_first(shelf: [Shelved]) -> List<Shelved> {
   claim is_permutation(result, shelf)
   claim every i in 1..result.size { result[i - 1].turn >= result[i].turn }

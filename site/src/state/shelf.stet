@@ -2,7 +2,7 @@
 import clock { random_id }
 import storage
 import widgets/dialog
-import ../rules/shelving { Shelved, capacity, free_number, newest_first, next_turn }
+import ../rules/shelving { Shelved, capacity, first_copies, free_number, newest_first, next_turn }
 import ../rules/take { Id, Name, Take, id_count }
 import ../rules/tape { Tape }
 
@@ -11,10 +11,13 @@ pub type Outcome = blank | no_room | shelved(Id) | already_shelved(Id)
 
 live stored = storage.records<Shelved>("takes", shows_notice: false)
 
-pub live takes = newest_first(@stored.all.values()).map(shelved => shelved.item)
+pub live takes = newest_first(first_copies(@stored.all.values())).map(shelved => shelved.item)
 pub live is_loading = @stored.is_loading
 pub live has_failed = @stored.has_failed
-pub live room = capacity - @stored.all.size
+pub live room = capacity - @takes.size
+
+// There may be takes that aren't in `takes`.
+pub live is_unread = @stored.is_unavailable or not @stored.unreadable.is_empty()
 
 pub fn find(id: Id) -> Take? { @takes.first_where(kept => kept.id == id) }
 
@@ -32,12 +35,27 @@ pub fn keep(item: Take) -> Outcome {
 }
 
 fn add(item: Take) -> Outcome {
-  @stored.set("{item.id}", Shelved { item, turn: next_turn(@stored.all.values()) })
+  turn = next_turn(@stored.all.values())
+  if @is_unread {
+    // The clock puts it after the takes that weren't read, and it mustn't be stored over one of
+    // them.
+    late_turn = max(turn, Clock.now().ms())
+    @stored.set("{item.id}-{late_turn}", Shelved { item, turn: late_turn })
+  } else {
+    @stored.set("{item.id}", Shelved { item, turn })
+  }
+
   :shelved(item.id)
 }
 
+fn keys_of(id: Id) -> List<Text> {
+  @stored.all.keys().filter(key => @stored.all.get(key)?.item.id == id)
+}
+
 pub fn rename(id: Id, name: Name) {
-  @stored.change("{id}", shelved => shelved.item.name = copy name)
+  for key in keys_of(id) {
+    @stored.change(key, shelved => shelved.item.name = copy name)
+  }
 }
 
 pub action ask_to_delete(item: Take) {
@@ -48,4 +66,6 @@ pub action ask_to_delete(item: Take) {
   }
 }
 
-fn delete(id: Id) { @stored.remove("{id}") }
+fn delete(id: Id) {
+  for key in keys_of(id) { @stored.remove(key) }
+}

@@ -72,13 +72,18 @@ pub view Shelf() {
   <section class="shelf" aria-label="The shelf" tabindex="-1">
     <h2>"The shelf"</h2>
     if shelf.has_failed { <p class="alert warning">{storage_warning}</p> }
+    if shelf.is_unread {
+      <p class="alert warning">
+        "This page couldn't read the shelf, so takes may be missing. Reloading may bring them back."
+      </p>
+    }
     if not shelf.takes.is_empty() {
       <ul>
         for kept in shelf.takes key kept.id {
           <Shelved item={kept}/>
         }
       </ul>
-    } else if not shelf.is_loading {
+    } else if not shelf.is_loading and not shelf.is_unread {
       <p class="muted">"No takes yet. Press Record, twang the strip, and press Stop."</p>
     }
     if sharing.uncopied is some(address) { <Uncopied address={address}/> }
