@@ -1,6 +1,6 @@
 // These read the drawings back, where y runs down the screen.
 import test_tabs { BrowserTab, css, wait }
-import ../page_helpers { enters_wood, open_desk, points_of, set_slider }
+import ../page_helpers { enters_wood, open_desk, pitch_shown, points_of, set_slider, slaps_shown }
 import ../rules/shape { Point }
 
 with test_tabs
@@ -75,6 +75,21 @@ test "the timeline shows the swing dying as the pitch swoops up, and marks the m
   set_slider(tab, "Moment of the twang", "24000")
   expected = 400.0 * 24_000.0 / number(tab, ".timeline input", "max")
   expect number(tab, ".cursor", "x1").is_near(expected, 0.01)
+}
+
+test "the briefest twangs have a level pitch line, from one end of the graph to the other" {
+  (strip, hertz, slaps) =
+    each(("Hacksaw blade", "10397.0 Hz", 804), ("Wooden ruler", "29011.0 Hz", 805))
+  tab = open_desk()
+  tab.set_frame_rate(each(60, 10))
+  set_slider(tab, "Over the edge", "5")
+  set_slider(tab, "Finger from the edge", "4")
+  tab.click(strip)
+  tab.click("Twang")
+  wait(500ms)
+  expect pitch_shown(tab) == hertz and slaps_shown(tab) == slaps
+  line = points_of(tab, ".swoop")
+  expect line[0].x == 0.0 and line[line.size - 1].x == 400.0 and line.all(point => point.y == 32.0)
 }
 
 test "the coin is seen to leave the strip" {
