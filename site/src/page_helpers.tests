@@ -119,7 +119,10 @@ expect not enters_wood([
 
 // The corners of an SVG polygon or polyline.
 pub fn points_of(tab: BrowserTab, selector: Str) -> List<Point> {
-  points = tab.attribute(css(selector), "points") else panic("it has no points")
+  parse_points(tab.attribute(css(selector), "points") else panic("it has no points"))
+}
+
+pub fn parse_points(points: Str) -> List<Point> {
   points.words().list().map(point => {
     (x, y) = point.cut(',')
     Point {

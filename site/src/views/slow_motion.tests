@@ -1,6 +1,11 @@
 // These read the drawings back, where y runs down the screen.
 import test_tabs { BrowserTab, css, wait }
-import ../page_helpers { enters_wood, open_desk, pitch_shown, points_of, set_slider, slaps_shown }
+import ../page_helpers {
+  enters_wood, open_desk, parse_points, pitch_shown, points_of, set_slider, slaps_shown,
+}
+import ../rules/helpers { twanged }
+import ../rules/motion { Order }
+import ../rules/setup { Setup }
 import ../rules/shape { Point }
 
 with test_tabs
@@ -68,7 +73,7 @@ test "the timeline shows the swing dying as the pitch swoops up, and marks the m
   wait(4s)
   swoop = points_of(tab, ".swoop")
   expect swoop[0].x == 0.0 and swoop[0].y.is_near(57.6, 0.01)
-  expect swoop[swoop.size - 1].x > 395.0 and swoop[swoop.size - 1].y.is_near(6.4, 0.01)
+  expect swoop[swoop.size - 1].x == 400.0 and swoop[swoop.size - 1].y.is_near(6.4, 0.01)
   swing = points_of(tab, ".swing")
   expect swing[0].y.is_near(6.4, 0.01) and swing[swing.size - 3].y > 62.0
 
@@ -90,6 +95,25 @@ test "the briefest twangs have a level pitch line, from one end of the graph to 
   expect pitch_shown(tab) == hertz and slaps_shown(tab) == slaps
   line = points_of(tab, ".swoop")
   expect line[0].x == 0.0 and line[line.size - 1].x == 400.0 and line.all(point => point.y == 32.0)
+}
+
+test "however seldom the page looks, and however a twang ends, both graphs run its whole length" (
+  setup: Setup,
+  looks: [(u8, Order); 3],
+) {
+  var strip = twanged(setup)
+  var film = Film(strip)
+  for (pause, order) in looks {
+    for _ in 0..20 * Int(pause) + 1 { _ = strip.step() }
+    strip.obey(order)
+    film.add(strip)
+    if strip.state != :swinging { break }
+  }
+
+  for graph in [pitch_line(film, 1.0, 30_000.0), swing_area(film)] {
+    across = parse_points(graph).map(point => point.x)
+    expect across[0] == 0.0 and across.max() == 400.0
+  }
 }
 
 test "the coin is seen to leave the strip" {
