@@ -99,8 +99,11 @@ fn swing_area(film: Film) -> Text {
 fn pitch_line(film: Film, lowest: F64, highest: F64) -> Text {
   middle = (lowest * highest).sqrt()
   octaves = max((highest / lowest).log2(), 1.0)
-  polygon(film.frames.map(frame => Point {
+  line = film.frames.map(frame => Point {
     x: chart_x(film, frame.ticks),
     y: chart_height * (0.5 - 0.8 * (pitch(frame.setup) / middle).log2() / octaves),
-  }))
+  })
+
+  // A twang goes on past its last frame, which for a squeak may be its only one.
+  polygon(line + [Point { x: chart_width, y: line[line.size - 1].y }])
 }
