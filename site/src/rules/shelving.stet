@@ -9,18 +9,23 @@ pub data Shelved { item: Take, turn: Int }
 pub Shelved is Json
 
 // Keep can store a second copy of a take that it couldn't see. The first is the one that counts.
-pub fn first_copies(stored: [Shelved]) -> List<Shelved> {
+pub fn first_copies(take stored: List<Shelved>) -> List<Shelved> {
   claim every shelved in stored {
-    any first in result { first.item.id == shelved.item.id and first.turn <= shelved.turn }
+    any first in result {
+      first.item.id == shelved.item.id and first.turn <= shelved.turn
+    }
   }
 
-  claim every first in result { any shelved in stored { identical(first, shelved) } }
+  claim every first in result {
+    any shelved in stored { identical(first, shelved) }
+  }
+
   claim every later in 0..result.size {
     every earlier in 0..later { result[earlier].item.id != result[later].item.id }
   }
 
   var firsts = List<Shelved>()
-  for shelved in stored {
+  for shelved in take stored {
     if firsts.find_where(first => first.item.id == shelved.item.id) is some(at) {
       if shelved.turn < firsts[at].turn { firsts[at] = shelved }
     } else {

@@ -37,8 +37,7 @@ pub fn keep(item: Take) -> Outcome {
 fn add(item: Take) -> Outcome {
   turn = next_turn(@stored.all.values())
   if @is_unread {
-    // The clock puts it after the takes that weren't read, and it mustn't be stored over one of
-    // them.
+    // The clock makes it newer than the unread takes, and a key of its own can't replace one.
     late_turn = max(turn, Clock.now().ms())
     @stored.set("{item.id}-{late_turn}", Shelved { item, turn: late_turn })
   } else {
