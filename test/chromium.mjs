@@ -122,8 +122,11 @@ async function openPage(send, url, prepare) {
     await until(`!document.hidden`)
   }
   const load = async (method, params) => {
-    await read(`window.isReady = false`)
+    await read(`window.isLeaving = true`)
     await command(method, params)
+
+    // A question that's asked just as the old page goes gets no answer.
+    while (!(await command("Runtime.evaluate", { expression: "!window.isLeaving" }))?.result.value) await sleep(20)
     await until(`window.isReady && document.querySelector("button")`)
   }
   const reload = () => load("Page.reload")

@@ -36,8 +36,11 @@ async function notices(page) {
 const empty = "No takes yet. Press Record, twang the strip, and press Stop."
 const unread = "This page couldn't read the shelf, so takes may be missing. Reloading may bring them back."
 
-// A change is on disk a moment after it shows.
-const stored = () => sleep(500)
+// A change is on disk a moment after it shows, and until then the page objects to being left.
+async function stored(page) {
+  await sleep(200)
+  await page.until(`dispatchEvent(new Event("beforeunload", { cancelable: true }))`)
+}
 
 async function recordTake(page) {
   const before = (await names(page)).length
@@ -47,7 +50,7 @@ async function recordTake(page) {
   await page.until(`document.querySelector(".blur")`)
   await page.click("Stop")
   await page.until(`document.querySelectorAll(".shelf .facts").length > ${before}`)
-  await stored()
+  await stored(page)
 }
 
 async function checkThirdTake(open) {
@@ -70,19 +73,19 @@ async function rename(page, name) {
   await page.read(`document.querySelector("dialog input").select()`)
   await page.command("Input.insertText", { text: name })
   await page.click("Save")
-  await stored()
+  await stored(page)
 }
 
 async function keep(page) {
   await page.click("Keep")
-  await stored()
+  await stored(page)
 }
 
 // Each is done on a page that couldn't read "Mine" or the older "Take 1", and was sent "Mine" under
 // its old name. It gives the names that a reload has to show.
 const changes = [
   [recordTake, ["Take 1", "Mine", "Take 1"]],
-  [async page => { await recordTake(page); await deleteNewest(page); await stored() }, ["Mine", "Take 1"]],
+  [async page => { await recordTake(page); await deleteNewest(page); await stored(page) }, ["Mine", "Take 1"]],
   [keep, ["Mine", "Take 1"]],
 ]
 
@@ -105,7 +108,7 @@ async function checkChange(open, refuse, change, expected) {
 
   // A take that was kept twice is still just one take.
   await deleteNewest(page)
-  await stored()
+  await stored(page)
   await page.reload()
   assert.deepEqual([await notices(page), await names(page)], [[], expected.slice(1)])
 }
@@ -118,6 +121,7 @@ async function checkRefusedLater(open) {
   assert.deepEqual(await notices(page), [empty])
   await page.read(`sessionStorage.clear()`)
   await recordTake(await open(removeSpeakers))
+  await page.until(`document.querySelector(".shelf .warning")`)
   assert.deepEqual(await notices(page), [unread])
 }
 
