@@ -42,12 +42,13 @@ async function stored(page) {
   await page.until(`dispatchEvent(new Event("beforeunload", { cancelable: true }))`)
 }
 
-async function recordTake(page) {
+async function recordTake(page, meanwhile = async () => {}) {
   const before = (await names(page)).length
   await page.click("Record")
   await page.until(`document.querySelector(".recorder.on")`)
   await page.click("Twang")
   await page.until(`document.querySelector(".blur")`)
+  await meanwhile()
   await page.click("Stop")
   await page.until(`document.querySelectorAll(".shelf .facts").length > ${before}`)
   await stored(page)
@@ -125,7 +126,23 @@ async function checkRefusedLater(open) {
   assert.deepEqual(await notices(page), [unread])
 }
 
+// The take is stored twice, so its new name has to reach the copy that's listed.
+async function checkRenamedAfterKeep(open) {
+  const first = await open(removeSpeakers)
+  await recordTake(first, () => first.until(`!document.querySelector(".blur")`))
+  const page = await open(refusing(refuseToOpen), await shownFragment(first))
+  assert.deepEqual(await notices(page), [unread])
+  await allow(page)
+  await keep(page)
+  await page.reload()
+  assert.deepEqual([await notices(page), await names(page)], [[], ["Take 1"]])
+  await rename(page, "Boing")
+  await page.reload()
+  assert.deepEqual([await notices(page), await shelfShown(page)], [[], ["Boing: 3.9 s · 148 slaps"]])
+}
+
 await inChromium(checkThirdTake)
+await inChromium(checkRenamedAfterKeep)
 await inChromium(checkRefusedLater)
 for (const [change, expected] of changes) {
   for (const refuse of [refuseToOpen, refuseToRead]) {

@@ -15,6 +15,13 @@ pub fn open_desk(address: Str = "/", browser: Str = "tab") -> BrowserTab {
   tab
 }
 
+// A page test's window loses the focus only as it's hidden. It's shown again, so that it has
+// frames.
+pub fn lose_focus(tab: BrowserTab) {
+  tab.hide()
+  tab.show()
+}
+
 pub fn set_slider(tab: BrowserTab, label: Str, amount: Str) {
   tab.type(label, amount)
   settle()

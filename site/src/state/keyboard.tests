@@ -1,6 +1,7 @@
 import test_tabs { BrowserTab, wait }
 import ../page_helpers {
-  amount_of, drag_to, is_buzzing, open_desk, points_of, press_at, set_slider, settle, slaps_shown,
+  amount_of, drag_to, is_buzzing, lose_focus, open_desk, points_of, press_at, set_slider, settle,
+  slaps_shown,
 }
 
 with test_tabs
@@ -89,4 +90,23 @@ test "pushing a strip that can't slide any farther in isn't the swoop" {
   tab.click("Twang")
   hold(tab, "left", 1s)
   expect tab.is_visible("drag it in while it buzzes")
+}
+
+test "an arrow is let go when the window loses the focus, and both arrows cancel out" {
+  tab = open_desk()
+  tab.key_down("left")
+  wait(500ms)
+  lose_focus(tab)
+  stopped_at = amount_of(tab, "Over the edge")
+  wait(1s)
+  expect amount_of(tab, "Over the edge") == stopped_at < 100.0
+
+  // The browser hears of the key's release, though the page has already forgotten it.
+  tab.key_up("left")
+  for key in ["left", "right"] { tab.key_down(key) }
+  wait(1s)
+  expect amount_of(tab, "Over the edge") == stopped_at
+  tab.key_up("left")
+  wait(500ms)
+  expect amount_of(tab, "Over the edge") > stopped_at
 }

@@ -69,3 +69,30 @@ test "a click on the putty sticks it on, and another takes it off" {
   flip(tab, css(".load.putty"))
   expect not tab.is_checked("Putty") and pitch_shown(tab) == bare_pitch
 }
+
+test "putty that's switched off remembers its weight and its place" {
+  tab = open_desk()
+  set_slider(tab, "Putty's weight", "25")
+  set_slider(tab, "Putty from the tip", "40")
+  expect pitch_shown(tab) == "19.6 Hz"
+  flip(tab, "Putty")
+  expect pitch_shown(tab) == bare_pitch
+  expect tab.texts(css("[aria-label='The putty'] .amount")) == ["40.0 mm", "25.0 g"]
+  flip(tab, "Putty")
+  expect pitch_shown(tab) == "19.6 Hz"
+}
+
+test "a coin's clinks stay on the board once it's taken off, until the next twang" {
+  set_time_limit(2m)
+  tab = open_desk()
+  set_slider(tab, "Coin from the tip", "20")
+  tab.click("Twang")
+  wait(5s)
+  with_coin: List<Text> = ["78", "78 in all", "and 89 coin clinks"]
+  expect tab.texts(css(".slaps dd")) == with_coin
+  flip(tab, "Coin")
+  expect pitch_shown(tab) == bare_pitch and tab.texts(css(".slaps dd")) == with_coin
+  tab.click("Twang")
+  wait(5s)
+  expect tab.texts(css(".slaps dd")) == ["148", "226 in all"]
+}

@@ -61,3 +61,13 @@ test "the swoop and the tune end where they always have, even from a strip that'
   wait(10s)
   expect pitch_shown(tab) == "174.6 Hz" and slaps_shown(tab) == 428
 }
+
+test "a trick goes on when the player moves the finger" {
+  tab = open_desk()
+  tab.click("The swoop")
+  wait(500ms)
+  set_slider(tab, "Finger from the edge", "60")
+  expect tab.texts(pressed_trick) == ["The swoop"]
+  wait(2s)
+  expect tab.texts(css(".amount"))[0] == "35.0 mm" and pitch_shown(tab) == "131.1 Hz"
+}

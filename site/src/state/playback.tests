@@ -1,7 +1,7 @@
 import test_tabs { BrowserTab, becomes_true, css, in_row, wait }
 import ../page_helpers {
   amount_of, drag_to, is_buzzing, names_shown, open_desk, open_slow_desk, pitch_shown, play_out,
-  points_of, press_at, record_twang, settle, settle_slowly, shelf_shown, slaps_shown, total_shown,
+  press_at, record_twang, settle_slowly, shelf_shown, slaps_shown, total_shown,
 }
 
 with test_tabs

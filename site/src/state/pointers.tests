@@ -1,6 +1,7 @@
 import test_tabs { BrowserTab, css, wait }
 import ../page_helpers {
-  amount_of, drag_to, is_buzzing, open_desk, points_of, press_at, scene, settle, slaps_shown,
+  amount_of, drag_to, is_buzzing, lose_focus, open_desk, points_of, press_at, scene, settle,
+  slaps_shown, total_shown,
 }
 
 with test_tabs
@@ -103,4 +104,21 @@ test "the tip can be lifted too, and slaps when it's let go" {
   tab.pointer_up()
   settle()
   expect slaps_shown(tab) > 0
+}
+
+test "a pull is laid down when the window loses the focus, and a right click doesn't twang" {
+  tab = open_desk()
+  flat = lowest_drawn(tab)
+  press_at(tab, 110.0, 0.0)
+  drag_to(tab, 110.0, 10.0)
+  expect tab.is_visible("Ready to let go")
+  lose_focus(tab)
+  tab.pointer_up()
+  wait(200ms)
+  expect lowest_drawn(tab) == flat and not tab.is_visible("Ready to let go")
+  expect not is_buzzing(tab) and total_shown(tab) == "0 in all"
+  tab.point_at(scene, 110.0, 0.0)
+  tab.right_click(scene)
+  wait(200ms)
+  expect not is_buzzing(tab) and total_shown(tab) == "0 in all"
 }

@@ -39,6 +39,18 @@ test "another strip keeps a short overhang, unless it's the spoon" {
   expect overhang_shown(tab) == "55.0 mm" and tab.attribute("Over the edge", "min") == "55"
 }
 
+test "a ruler stays where the spoon had to move out to" {
+  tab = open_desk()
+  set_slider(tab, "Over the edge", "5")
+  set_slider(tab, "Finger from the edge", "4")
+  tab.click("Spoon")
+  settle()
+  expect overhang_shown(tab) == "55.0 mm"
+  tab.click("Plastic ruler")
+  settle()
+  expect overhang_shown(tab) == "55.0 mm" and twang(tab) == ("206.6 Hz", 617)
+}
+
 test "a swoop carries on up through 30 mm, on the board and in both pictures" {
   tab = open_desk()
   tab.click("Twang")
