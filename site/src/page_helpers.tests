@@ -2,14 +2,24 @@ import test_tabs { BrowserTab, becomes_true, css, in_row, open_blank_tab, wait }
 import ./rules/shape { Point }
 
 pub const scene = css(".scene")
+pub const pressed_trick = css(".tricks [aria-pressed=true]")
 
 // Long enough for an order to reach the strip and be drawn.
 pub fn settle() { wait(50ms) }
 
 // The audio thread keeps real time, and a test's clock doesn't. With the sound off, the page moves
-// the strip by the test's clock.
-pub fn open_desk(address: Str = "/", browser: Str = "tab") -> BrowserTab {
+// the strip by the test's clock. `phone` is the width and height of a touch screen.
+pub fn open_desk(
+  address: Str = "/",
+  browser: Str = "tab",
+  phone: (Int, Int)? = none,
+) -> BrowserTab {
   tab = open_blank_tab(browser: browser)
+  if phone is some((width, height)) {
+    tab.add_touch_screen()
+    tab.resize(width, height)
+  }
+
   tab.store(:local, "sound", "false")
   tab.visit(address)
   tab
@@ -29,6 +39,8 @@ pub fn set_slider(tab: BrowserTab, label: Str, amount: Str) {
 
 pub fn pitch_shown(tab: BrowserTab) -> Text { tab.texts(css(".pitch .figure"))[0] }
 
+pub fn overhang_shown(tab: BrowserTab) -> Text { tab.texts(css(".amount"))[0] }
+
 pub fn slaps_shown(tab: BrowserTab) -> Int {
   tab.texts(css(".slaps .figure"))[0].replace(",", "").to_int() else panic("it isn't a count")
 }
@@ -38,8 +50,12 @@ pub fn total_shown(tab: BrowserTab) -> Text { tab.texts(css(".total"))[0] }
 // A take's tests are long, so they have ten frames a second. This is enough for two.
 pub fn settle_slowly() { wait(250ms) }
 
-pub fn open_slow_desk(address: Str = "/", browser: Str = "tab") -> BrowserTab {
-  tab = open_desk(address: address, browser: browser)
+pub fn open_slow_desk(
+  address: Str = "/",
+  browser: Str = "tab",
+  phone: (Int, Int)? = none,
+) -> BrowserTab {
+  tab = open_desk(address: address, browser: browser, phone: phone)
   tab.set_frame_rate(10)
   settle_slowly()
   tab
@@ -79,6 +95,14 @@ pub fn delete_take(tab: BrowserTab, name: Str) {
 pub fn names_shown(tab: BrowserTab) -> List<Text> { tab.texts(css(".shelf h3")) }
 
 pub fn is_buzzing(tab: BrowserTab) -> Bool { tab.count(css(".blur")) == 1 }
+
+// It returns once the slow motion's replay has begun.
+pub fn twang_until_still(tab: BrowserTab) {
+  tab.click("Twang")
+  wait(200ms)
+  expect becomes_true(4s, () => not is_buzzing(tab))
+  settle()
+}
 
 pub fn amount_of(tab: BrowserTab, slider: Str) -> F64 {
   tab.value(slider).to_float() else panic("it isn't a number")

@@ -1,17 +1,10 @@
 import test_tabs { BrowserTab, css, wait }
-import ../page_helpers { is_buzzing, open_desk, set_slider, settle, slaps_shown }
+import ../page_helpers { is_buzzing, open_desk, set_slider, settle, slaps_shown, twang_until_still }
 
 with test_tabs
 
 fn mode(tab: BrowserTab) -> Text { tab.texts(css(".mode"))[0] }
 fn position(tab: BrowserTab) -> Text { tab.texts(css(".position"))[0] }
-
-fn twang_to_the_end() -> BrowserTab {
-  tab = open_desk()
-  tab.click("Twang")
-  wait(4s)
-  tab
-}
 
 test "a sample plays at first, and isn't counted as the player's" {
   tab = open_desk()
@@ -34,7 +27,8 @@ test "the live view keeps up with a slide, and labels both lengths" {
 }
 
 test "the replay is as slow as it says, and shows the twang and not today's desk" {
-  tab = twang_to_the_end()
+  tab = open_desk()
+  twang_until_still(tab)
   set_slider(tab, "Over the edge", "60")
   set_slider(tab, "Moment of the twang", "0")
   tab.click("Play")
@@ -46,7 +40,8 @@ test "the replay is as slow as it says, and shows the twang and not today's desk
 }
 
 test "the film steps from slap to slap, and its last is the last that was counted" {
-  tab = twang_to_the_end()
+  tab = open_desk()
+  twang_until_still(tab)
   set_slider(tab, "Moment of the twang", "0")
   expect position(tab) == "0.0 ms" and tab.count(css(".flash")) == 0
 
@@ -64,7 +59,8 @@ test "the film steps from slap to slap, and its last is the last that was counte
 }
 
 test "the length that's swinging is the one that's lit" {
-  tab = twang_to_the_end()
+  tab = open_desk()
+  twang_until_still(tab)
   set_slider(tab, "Moment of the twang", "100")
   expect tab.texts(css(".length.active")) == ["going down: 120 mm, 47 Hz"]
   set_slider(tab, "Moment of the twang", "600")

@@ -1,5 +1,7 @@
 import test_tabs { BrowserTab, css, wait }
-import ../page_helpers { amount_of, drag_to, open_desk, pitch_shown, press_at, set_slider, settle }
+import ../page_helpers {
+  amount_of, drag_to, open_desk, pitch_shown, press_at, set_slider, settle, twang_until_still,
+}
 import ../rules/helpers { twanged }
 import ../rules/setup { Setup }
 import ../rules/shape { Bend }
@@ -86,13 +88,11 @@ test "a coin's clinks stay on the board once it's taken off, until the next twan
   set_time_limit(2m)
   tab = open_desk()
   set_slider(tab, "Coin from the tip", "20")
-  tab.click("Twang")
-  wait(5s)
+  twang_until_still(tab)
   with_coin: List<Text> = ["78", "78 in all", "and 89 coin clinks"]
   expect tab.texts(css(".slaps dd")) == with_coin
   flip(tab, "Coin")
   expect pitch_shown(tab) == bare_pitch and tab.texts(css(".slaps dd")) == with_coin
-  tab.click("Twang")
-  wait(5s)
+  twang_until_still(tab)
   expect tab.texts(css(".slaps dd")) == ["148", "226 in all"]
 }

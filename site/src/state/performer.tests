@@ -1,11 +1,10 @@
 import test_tabs { css, wait }
 import ../page_helpers {
-  amount_of, is_buzzing, open_desk, pitch_shown, set_slider, settle, slaps_shown,
+  amount_of, is_buzzing, open_desk, overhang_shown, pitch_shown, pressed_trick, set_slider, settle,
+  slaps_shown,
 }
 
 with test_tabs
-
-const pressed_trick = css(".tricks [aria-pressed=true]")
 
 test "the swoop slides in, the dive slides out, and each ends by itself" {
   (trick, first, last) = each(("The swoop", 135.0, 35.0), ("The dive", 46.9, 135.0))
@@ -56,7 +55,7 @@ test "the swoop and the tune end where they always have, even from a strip that'
   set_slider(tab, "Over the edge", each("120", "5"))
   tab.click("The swoop")
   wait(4s)
-  expect tab.texts(css(".amount"))[0] == "35.0 mm" and pitch_shown(tab) == "285.6 Hz"
+  expect overhang_shown(tab) == "35.0 mm" and pitch_shown(tab) == "285.6 Hz"
   tab.click("A bit of Grieg")
   wait(10s)
   expect pitch_shown(tab) == "174.6 Hz" and slaps_shown(tab) == 428
@@ -69,5 +68,5 @@ test "a trick goes on when the player moves the finger" {
   set_slider(tab, "Finger from the edge", "60")
   expect tab.texts(pressed_trick) == ["The swoop"]
   wait(2s)
-  expect tab.texts(css(".amount"))[0] == "35.0 mm" and pitch_shown(tab) == "131.1 Hz"
+  expect overhang_shown(tab) == "35.0 mm" and pitch_shown(tab) == "131.1 Hz"
 }

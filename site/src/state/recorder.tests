@@ -1,11 +1,10 @@
 import test_tabs { BrowserTab, css, role, wait }
 import ../page_helpers {
-  is_buzzing, names_shown, open_slow_desk, record_twang, settle_slowly, shelf_shown, total_shown,
+  is_buzzing, names_shown, open_slow_desk, pressed_trick, record_twang, settle_slowly, shelf_shown,
+  total_shown,
 }
 
 with test_tabs
-
-const pressed_trick = css(".tricks [aria-pressed=true]")
 
 fn notice(tab: BrowserTab) -> Text { tab.texts(css(".recorder [role=status]")).join("") }
 

@@ -1,7 +1,8 @@
 import test_tabs { BrowserTab, css, in_row, role, wait }
 import ../page_helpers {
-  delete_take, is_buzzing, names_shown, open_slow_desk, pitch_shown, play_out, press_at,
-  record_twang, rename_take, set_slider, settle_slowly, shelf_shown, slaps_shown, total_shown,
+  delete_take, is_buzzing, names_shown, open_slow_desk, overhang_shown, pitch_shown, play_out,
+  press_at, record_twang, rename_take, set_slider, settle_slowly, shelf_shown, slaps_shown,
+  total_shown,
 }
 
 with test_tabs
@@ -69,7 +70,7 @@ test "a take and its link hold a strip that's slid in past 30 mm" {
   friend = open_slow_desk(address: address, browser: "friend")
   friend.click("Play take")
   play_out(friend)
-  expect friend.texts(css(".amount"))[0] == "{overhang}.0 mm" and pitch_shown(friend) == hertz
+  expect overhang_shown(friend) == "{overhang}.0 mm" and pitch_shown(friend) == hertz
   expect total_shown(friend) == "{slaps} in all"
 }
 

@@ -1,40 +1,38 @@
 // Sliding a strip right in, and back out.
 import test_tabs { BrowserTab, becomes_true, css, wait }
 import ../page_helpers {
-  amount_of, drag_to, is_buzzing, open_desk, pitch_shown, press_at, set_slider, settle, slaps_shown,
-  swipe, total_shown,
+  amount_of, drag_to, is_buzzing, open_desk, overhang_shown, pitch_shown, press_at, set_slider,
+  settle, slaps_shown, swipe, total_shown, twang_until_still,
 }
 
 with test_tabs
 
-fn overhang_shown(tab: BrowserTab) -> Text { tab.texts(css(".amount"))[0] }
-
-// The pitch and the slaps of a whole twang.
-fn twang(tab: BrowserTab) -> (Text, Int) {
-  tab.click("Twang")
-  settle()
-  expect becomes_true(5s, () => not is_buzzing(tab))
-  (pitch_shown(tab), slaps_shown(tab))
-}
-
 test "the pitch climbs on below 30 mm" {
   tab = open_desk()
   set_slider(tab, "Over the edge", "30")
-  expect twang(tab) == ("352.2 Hz", 529)
+  twang_until_still(tab)
+  expect pitch_shown(tab) == "352.2 Hz" and slaps_shown(tab) == 529
   set_slider(tab, "Over the edge", "20")
-  expect twang(tab) == ("575.3 Hz", 545)
+  twang_until_still(tab)
+  expect pitch_shown(tab) == "575.3 Hz" and slaps_shown(tab) == 545
   set_slider(tab, "Over the edge", "15")
-  expect twang(tab) == ("769.7 Hz", 535) and total_shown(tab) == "1,609 in all"
+  twang_until_still(tab)
+  expect pitch_shown(tab) == "769.7 Hz"
+    and slaps_shown(tab) == 535
+    and total_shown(tab) == "1,609 in all"
 }
 
 test "another strip keeps a short overhang, unless it's the spoon" {
   tab = open_desk()
   set_slider(tab, "Over the edge", "22.5")
   tab.click("Hacksaw blade")
-  expect overhang_shown(tab) == "22.5 mm" and twang(tab) == ("413.0 Hz", 621)
+  expect overhang_shown(tab) == "22.5 mm"
+  twang_until_still(tab)
+  expect pitch_shown(tab) == "413.0 Hz" and slaps_shown(tab) == 621
   set_slider(tab, "Over the edge", "25")
   tab.click("Wooden ruler")
-  expect twang(tab) == ("1016.2 Hz", 635)
+  twang_until_still(tab)
+  expect pitch_shown(tab) == "1016.2 Hz" and slaps_shown(tab) == 635
   tab.click("Spoon")
   expect overhang_shown(tab) == "55.0 mm" and tab.attribute("Over the edge", "min") == "55"
 }
@@ -48,7 +46,9 @@ test "a ruler stays where the spoon had to move out to" {
   expect overhang_shown(tab) == "55.0 mm"
   tab.click("Plastic ruler")
   settle()
-  expect overhang_shown(tab) == "55.0 mm" and twang(tab) == ("206.6 Hz", 617)
+  expect overhang_shown(tab) == "55.0 mm"
+  twang_until_still(tab)
+  expect pitch_shown(tab) == "206.6 Hz" and slaps_shown(tab) == 617
 }
 
 test "a swoop carries on up through 30 mm, on the board and in both pictures" {

@@ -1,21 +1,13 @@
 // The desk on a phone that's held sideways. Scrolling keeps real time, so test/swipes.mjs tries
 // that.
 import test_tabs { BrowserTab, css, open_blank_tab }
-import ../page_helpers { amount_of, drag_to, is_buzzing, press_at, scene, settle_slowly, swipe }
+import ../page_helpers {
+  amount_of, drag_to, is_buzzing, open_slow_desk, press_at, scene, settle_slowly, swipe,
+}
 
 with test_tabs
 
 const sideways = [(844, 390), (800, 360), (667, 375)]
-
-fn open_phone(width: Int, height: Int) -> BrowserTab {
-  tab = open_blank_tab()
-  tab.add_touch_screen()
-  tab.store(:local, "sound", "false")
-  tab.resize(width, height)
-  tab.visit("/")
-  tab.set_frame_rate(10)
-  tab
-}
 
 fn scrolled(tab: BrowserTab) -> F64 { -tab.bounding_box(css("main")).y }
 
@@ -37,7 +29,7 @@ fn expect_board_fits(tab: BrowserTab, width: Int, height: Int) {
 test "a phone that's held sideways opens on the whole desk, with nothing overlapping" {
   set_time_limit(2m)
   (width, height) = each(sideways)
-  tab = open_phone(width, height)
+  tab = open_slow_desk(phone: (width, height))
   expect_board_fits(tab, width, height)
   board = tab.bounding_box(css(".board"))
   expect board.y + board.height <= F64(height)
@@ -45,7 +37,7 @@ test "a phone that's held sideways opens on the whole desk, with nothing overlap
 
 test "on a screen of any shape, the board fits in the window, with nothing overlapping" {
   set_time_limit(3m)
-  tab = open_phone(390, 800)
+  tab = open_slow_desk(phone: (390, 800))
   tab.click("Coin")
   for height in [240, 300, 340, 412, 600] {
     for width in [450, 520, 568, 740, 900, 932, 1366] {
@@ -58,7 +50,7 @@ test "on a screen of any shape, the board fits in the window, with nothing overl
 test "sliding the ruler, pulling its tip and carrying the coin all work, and scroll nothing" {
   set_time_limit(2m)
   (width, height) = each(sideways)
-  tab = open_phone(width, height)
+  tab = open_slow_desk(phone: (width, height))
   swipe(tab, (-120.0, 0.0), (-140.0, -30.0))
   expect amount_of(tab, "Over the edge").is_near(100.0, 0.7)
   swipe(tab, (-105.0, 26.0), (-105.0, -40.0))
@@ -71,7 +63,7 @@ test "sliding the ruler, pulling its tip and carrying the coin all work, and scr
 
 test "near the free end, a finger can still tap and slide, and a mouse can still pull" {
   set_time_limit(2m)
-  tab = open_phone(390, 800)
+  tab = open_slow_desk(phone: (390, 800))
   swipe(tab, (100.0, -45.0), (80.0, -45.0))
   expect amount_of(tab, "Over the edge").is_near(100.0, 0.7) and not is_buzzing(tab)
   tab.finger_down(scene, 80.0, 40.0)

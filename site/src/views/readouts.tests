@@ -1,41 +1,35 @@
 import test_tabs { BrowserTab, becomes_true, css, role, wait }
-import ../page_helpers { drag_to, is_buzzing, open_desk, press_at, set_slider, settle, slaps_shown }
+import ../page_helpers {
+  drag_to, open_desk, press_at, set_slider, settle, slaps_shown, total_shown, twang_until_still,
+}
 
 with test_tabs
-
-fn total(tab: BrowserTab) -> Text { tab.texts(css(".total"))[0] }
-
-fn twang_until_still(tab: BrowserTab) {
-  tab.click("Twang")
-  wait(200ms)
-  expect becomes_true(10s, () => not is_buzzing(tab))
-}
 
 test "the total runs on through twangs and strips, until the page is reloaded" {
   set_time_limit(2m)
   tab = open_desk()
   tab.set_frame_rate(10)
-  expect slaps_shown(tab) == 0 and total(tab) == "0 in all"
+  expect slaps_shown(tab) == 0 and total_shown(tab) == "0 in all"
   twang_until_still(tab)
-  expect slaps_shown(tab) == 148 and total(tab) == "148 in all"
+  expect slaps_shown(tab) == 148 and total_shown(tab) == "148 in all"
   twang_until_still(tab)
-  expect slaps_shown(tab) == 148 and total(tab) == "296 in all"
+  expect slaps_shown(tab) == 148 and total_shown(tab) == "296 in all"
   tab.click("Wooden ruler")
   twang_until_still(tab)
-  expect slaps_shown(tab) == 277 and total(tab) == "573 in all"
+  expect slaps_shown(tab) == 277 and total_shown(tab) == "573 in all"
   twang_until_still(tab)
   twang_until_still(tab)
-  expect total(tab) == "1,127 in all"
+  expect total_shown(tab) == "1,127 in all"
   tab.reload()
-  expect total(tab) == "0 in all"
+  expect total_shown(tab) == "0 in all"
 }
 
 test "each tab has its own total" {
   (tab, other) = (open_desk(), open_desk())
   tab.click("Twang")
   wait(500ms)
-  expect total(tab) == "{slaps_shown(tab)} in all" and slaps_shown(tab) > 0
-  expect total(other) == "0 in all"
+  expect total_shown(tab) == "{slaps_shown(tab)} in all" and slaps_shown(tab) > 0
+  expect total_shown(other) == "0 in all"
 }
 
 test "laying the strip down by hand adds nothing" {
@@ -49,7 +43,7 @@ test "laying the strip down by hand adds nothing" {
   drag_to(tab, 110.0, 0.0)
   tab.pointer_up()
   wait(200ms)
-  expect slaps_shown(tab) == 148 and total(tab) == "148 in all"
+  expect slaps_shown(tab) == 148 and total_shown(tab) == "148 in all"
 }
 
 test "clinks aren't in the total" {
@@ -58,7 +52,7 @@ test "clinks aren't in the total" {
   tab.click("Coin")
   twang_until_still(tab)
   expect tab.texts(css(".clinks"))[0] != "and 0 coin clinks"
-  expect slaps_shown(tab) > 0 and total(tab) == "{slaps_shown(tab)} in all"
+  expect slaps_shown(tab) > 0 and total_shown(tab) == "{slaps_shown(tab)} in all"
 }
 
 // The fourth slap is at 99 ms, and the fifth would be at 125 ms.
@@ -69,7 +63,7 @@ test "twangs that are cut short are in the total" {
     wait(120ms)
   }
 
-  expect slaps_shown(tab) == 4 and total(tab) == "20 in all"
+  expect slaps_shown(tab) == 4 and total_shown(tab) == "20 in all"
 }
 
 test "the total can be read, and is clear of everything, even with the coin and the highest lift" {
