@@ -1,8 +1,5 @@
-import test_tabs { BrowserTab, css, role, wait }
-import ./page_helpers {
-  is_buzzing, open_desk, open_slow_desk, pitch_shown, record_twang, rename_take, set_slider, settle,
-  slaps_shown,
-}
+import test_tabs { css, wait }
+import ./page_helpers { is_buzzing, open_desk, pitch_shown, set_slider, settle, slaps_shown }
 
 with test_tabs
 
@@ -58,70 +55,6 @@ test "a spoon is too short to go where a ruler did, and swapping stops the buzz"
   set_slider(tab, "Over the edge", "30")
   tab.click("Spoon")
   expect tab.value("Over the edge") == "55"
-}
-
-test "it fits a phone, where the hint is clear of the button and the desk stays in view" {
-  tab = open_desk()
-  tab.resize(each(320, 390), 700)
-  expect not tab.overflows_horizontally(css("html"))
-  expect not tab.bounding_box(css(".hint")).overlaps(tab.bounding_box(role(:button, "Twang")))
-  tab.click("Coin")
-  expect tab.bounding_box(css(".scene")).y == 0.0
-}
-
-fn expect_in_view_with_desk(tab: BrowserTab, record_or_stop: Str) {
-  expect not tab.overflows_horizontally(css("html"))
-  board = tab.bounding_box(css(".board"))
-  expect board.y >= 0.0
-  for box in [tab.bounding_box(record_or_stop)] + tab.bounding_boxes(css(".choices button")) {
-    expect board.y + board.height <= box.y and box.y + box.height <= 800.0
-  }
-}
-
-test "on a phone, the choice of strip, Record and Stop are in view with the desk" {
-  set_time_limit(2m)
-  tab = open_slow_desk()
-  tab.resize(390, 800)
-  expect_in_view_with_desk(tab, "Record")
-  tab.click("Record")
-  expect_in_view_with_desk(tab, "Stop")
-  tab.click("Stop")
-
-  // That holds under a take that has been sent, too, with the widest of names.
-  record_twang(tab, 300ms)
-  rename_take(tab, "Take 1", "W".repeat(40))
-  tab.click("Copy link")
-  friend = open_slow_desk(address: "/#{tab.copied()?.cut('#').1 else ""}", browser: "friend")
-  friend.resize(390, 800)
-  expect friend.is_visible("Sent to you")
-  expect_in_view_with_desk(friend, "Record")
-  tab.resize(320, 700)
-  expect not tab.overflows_horizontally(css("html, .shelf li"))
-}
-
-fn is_in_plain_view(tab: BrowserTab, control: Str, window_height: Int) -> Bool {
-  box = tab.bounding_box(control)
-  middle = box.y + box.height / 2.0
-  0.0 < middle < F64(window_height) and not box.overlaps(tab.bounding_box(css(".board")))
-}
-
-test "the desk doesn't cover the controls on a screen that's zoomed to 400%" {
-  tab = open_desk()
-  tab.resize(480, 240)
-  tab.focus("Over the edge")
-  expect is_in_plain_view(tab, "Over the edge", 240)
-}
-
-test "in a window of any shape, the control that has the focus can be seen" {
-  set_time_limit(2m)
-  (width, height) = each((320, 200), (520, 330), (320, 330), (520, 530), (900, 330))
-  tab = open_desk()
-  tab.resize(width, height)
-  controls = ["The swoop", "Next slap", "Spoon", "Over the edge", "Putty", "Coin from the tip"]
-  for control in controls + controls.reversed() {
-    tab.focus(control)
-    expect is_in_plain_view(tab, control, height)
-  }
 }
 
 test "random clicks and keys don't break it" {

@@ -3,6 +3,7 @@ import ./rules/shape { Point }
 
 pub const scene = css(".scene")
 pub const pressed_trick = css(".tricks [aria-pressed=true]")
+pub const sideways_phones = [(844, 390), (800, 360), (667, 375)]
 
 // Long enough for an order to reach the strip and be drawn.
 pub fn settle() { wait(50ms) }

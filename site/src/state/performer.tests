@@ -1,4 +1,4 @@
-import test_tabs { css, wait }
+import test_tabs { wait }
 import ../page_helpers {
   amount_of, is_buzzing, open_desk, overhang_shown, pitch_shown, pressed_trick, set_slider, settle,
   slaps_shown,

@@ -1,4 +1,4 @@
-import test_tabs { BrowserTab, becomes_true, css, in_row, wait }
+import test_tabs { BrowserTab, css, in_row, wait }
 import ../page_helpers {
   amount_of, drag_to, is_buzzing, names_shown, open_desk, open_slow_desk, pitch_shown, play_out,
   press_at, pressed_trick, record_twang, settle_slowly, shelf_shown, slaps_shown, total_shown,

@@ -1,4 +1,4 @@
-import test_tabs { BrowserTab, css, in_row, role, wait }
+import test_tabs { BrowserTab, css, in_row, wait }
 import ../page_helpers {
   delete_take, is_buzzing, names_shown, open_slow_desk, record_twang, rename_take, settle_slowly,
   shelf_shown, total_shown,

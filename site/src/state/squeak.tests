@@ -1,5 +1,5 @@
 // Sliding a strip right in, and back out.
-import test_tabs { BrowserTab, becomes_true, css, wait }
+import test_tabs { css, wait }
 import ../page_helpers {
   amount_of, drag_to, is_buzzing, open_desk, overhang_shown, pitch_shown, press_at, set_slider,
   settle, slaps_shown, swipe, total_shown, twang_until_still,

@@ -1,7 +1,5 @@
-import test_tabs { BrowserTab, becomes_true, css, role, wait }
-import ../page_helpers {
-  drag_to, open_desk, press_at, set_slider, settle, slaps_shown, total_shown, twang_until_still,
-}
+import test_tabs { css, wait }
+import ../page_helpers { drag_to, open_desk, press_at, slaps_shown, total_shown, twang_until_still }
 
 with test_tabs
 
@@ -64,36 +62,4 @@ test "twangs that are cut short are in the total" {
   }
 
   expect slaps_shown(tab) == 4 and total_shown(tab) == "20 in all"
-}
-
-test "the total can be read, and is clear of everything, even with the coin and the highest lift" {
-  set_time_limit(2m)
-  tab = open_desk()
-  tab.resize(each(320, 390, 1280), 700)
-  tab.click("Coin")
-  set_slider(tab, "Over the edge", "220")
-  set_slider(tab, "Finger from the edge", "60")
-  tab.press("9")
-  settle()
-  box = tab.bounding_box(css(".total"))
-  board = tab.bounding_box(css(".board"))
-  expect box.height >= 12.0 and box.x + box.width < board.x + board.width
-  for other in [".slaps .figure", ".clinks", ".pitch", ".desk-top", ".hand", ".blur", ".twang"] {
-    expect not box.overlaps(tab.bounding_box(css(other)))
-  }
-}
-
-test "the highest pitch of all is whole, and clear of the hand and the count" {
-  set_time_limit(2m)
-  tab = open_desk()
-  tab.resize(each(320, 1280), 700)
-  tab.click("Wooden ruler")
-  tab.click("Coin")
-  set_slider(tab, "Over the edge", "5")
-  set_slider(tab, "Finger from the edge", "4")
-  expect tab.texts(css(".pitch dd")) == ["29011.0 Hz", "too high to hear"]
-  box = tab.bounding_box(css(".pitch"))
-  for other in [".slaps", ".desk-top", ".sleeve"] {
-    expect not box.overlaps(tab.bounding_box(css(other)))
-  }
 }

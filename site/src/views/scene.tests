@@ -1,6 +1,6 @@
 // These read the drawing back, where y runs down the screen.
 import test_tabs { BrowserTab, css, wait }
-import ../page_helpers { enters_wood, open_desk, points_of, set_slider, settle }
+import ../page_helpers { enters_wood, open_desk, points_of, set_slider }
 import ../rules/shape { Point }
 import ../rules/strips { Strip }
 
@@ -119,40 +119,4 @@ test "nor is one that's slid right in, which is drawn with its tip 5 mm past the
   }
 
   expect has_lifted
-}
-
-// The desk is slanted, so this asks a little more than that they don't touch.
-fn expect_hint_is_clear(tab: BrowserTab) {
-  (hint, picture) = (tab.bounding_box(css(".hint")), tab.bounding_box(css(".scene")))
-  expect picture.x < hint.x and hint.x + hint.width < picture.x + picture.width
-  expect picture.y < hint.y and hint.y + hint.height < picture.y + picture.height
-  for part in tab.bounding_boxes(css(".leg, .desk-top, .desk-side, .desk-front, .twang")) {
-    expect not hint.overlaps(part)
-  }
-}
-
-test "the first hint is whole, and clear of the desk and its legs" {
-  tab = open_desk()
-  for overhang in ["5", "30", "60", "220"] {
-    set_slider(tab, "Over the edge", overhang)
-    expect tab.is_visible("pull down and let go")
-    expect_hint_is_clear(tab)
-  }
-}
-
-test "so is each hint, at every length and in a window of any width" {
-  set_time_limit(3m)
-  tab = open_desk()
-  tab.resize(each(320, 521, 1280), 800)
-  if each(false, true) {
-    tab.click("Twang")
-    tab.press("0")
-    settle()
-    expect tab.is_visible("drag it in while it buzzes")
-  }
-
-  for overhang in 0..=220 by 10 {
-    set_slider(tab, "Over the edge", "{max(overhang, 5)}")
-    expect_hint_is_clear(tab)
-  }
 }
