@@ -57,7 +57,7 @@ test "a spoon is too short to go where a ruler did, and swapping stops the buzz"
   expect tab.value("Over the edge") == "55"
 }
 
-test "random clicks and keys don't break it" {
+test "random clicks and keys don't break the page" {
   set_time_limit(3m)
   tab = open_desk()
   tab.set_frame_rate(10)

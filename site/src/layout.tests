@@ -93,7 +93,7 @@ test "the first hint is whole, and clear of the desk and its legs" {
   }
 }
 
-test "so is each hint, at every length and in a window of any width" {
+test "each hint is whole and clear of the desk, at every length and in a window of any width" {
   set_time_limit(3m)
   tab = open_desk()
   tab.resize(each(320, 521, 1280), 800)
@@ -110,7 +110,7 @@ test "so is each hint, at every length and in a window of any width" {
   }
 }
 
-test "it fits a phone, where the hint is clear of the button and the desk stays in view" {
+test "the page fits a phone, where the hint is clear of the button and the desk stays in view" {
   tab = open_desk()
   tab.resize(each(320, 390), 700)
   expect not tab.overflows_horizontally(css("html"))

@@ -53,7 +53,7 @@ test "through a whole twang, as many slaps are heard as contacts are counted" {
   expect slaps_heard(samples) == instrument.motion.contacts
 }
 
-test "that holds while the strip slides" {
+test "while the strip slides, as many slaps are heard as contacts are counted" {
   var instrument = Instrument(twanged(Setup { overhang: 200.0 }))
   var samples = List<F64>()
   for step in 0..100 {

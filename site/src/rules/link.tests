@@ -58,7 +58,7 @@ test "a link from the first release still opens" {
   expect read(text) == Take { id: 7, name: "zoë", tape, slaps: 4 }
 }
 
-test "its slaps are counted afresh" { expect read(link_to(one_twang))?.slaps == 4 }
+test "a link's slaps are counted afresh" { expect read(link_to(one_twang))?.slaps == 4 }
 
 test "a link is refused if it's cut short, or if any character is lost, added or changed" {
   text = link_to(with_cues([(100, :slide(61.7))]))
@@ -92,7 +92,7 @@ test "a link is refused if no player could have made its tape" {
   }
 }
 
-test "or typed its name" {
+test "a link is refused if no player could have typed its name" {
   expect read(link_to(one_twang, name: each(" ", " a", "a\nb"))) is none
 }
 
@@ -108,7 +108,7 @@ data ForgedTape {
 
 data Forgery is Bytes { id: Int = 7, name: Text = "Take 1", tape: ForgedTape = ForgedTape {} }
 
-test "or if anything is out of its range" {
+test "a link is refused if anything in it is out of its range" {
   expect read(seal(bytes.encode(Forgery {}))) is not none
   for tape in [
     ForgedTape { setup: ForgedSetup { overhang: 5000.0 } },

@@ -131,7 +131,7 @@ test "from the first slap to the faintest, each is heard once, up to 1,500 Hz" {
   expect blows_heard(session.samples) == session.strip.contacts > 50
 }
 
-test "that holds for a strip that's slid right in, with the finger well back" {
+test "each slap is heard once from a strip that's slid right in, with the finger well back" {
   setup = Setup { strip: each(Strip.all), hold: each(45.0, 60.0) }
   var session = Session(setup.slid_to(each(5.0, 9.0, 17.0)))
   session.obey([:pull(full_pull), :release])
@@ -195,10 +195,17 @@ test "each slap is heard once through every trick, on every strip" {
   expect blows_heard(session.samples) == session.slaps.size > 50
 }
 
-type Move = twang(Bend) | order(Order) | slide(Fraction) | hold(Hold) | putty(Putty?) | coin(Place?)
+// What a generated player does. Unlike a tape's Move, it suits any strip, and can be a whole twang.
+type Gesture =
+  | twang(Bend)
+  | order(Order)
+  | slide(Fraction)
+  | hold(Hold)
+  | putty(Putty?)
+  | coin(Place?)
 
-fn orders_for(move: Move, setup: Setup) -> List<Order> {
-  match move {
+fn orders_for(gesture: Gesture, setup: Setup) -> List<Order> {
+  match gesture {
     :twang(bend) => [:pull(bend), :release]
     :order(order) => [order]
     :slide(share) => [:arrange(setup.slid_to(5.0 + 215.0 * share * share))]
@@ -208,13 +215,13 @@ fn orders_for(move: Move, setup: Setup) -> List<Order> {
   }
 }
 
-// Twangs the strip, and then makes each move after its pause.
-fn play(setup: Setup, bend: Bend, moves: [(u8, Move)]) -> Session {
+// Twangs the strip, and then makes each gesture after its pause.
+fn play(setup: Setup, bend: Bend, gestures: [(u8, Gesture)]) -> Session {
   var session = Session(setup)
   session.obey([:pull(bend), :release])
-  for (pause, move) in moves {
+  for (pause, gesture) in gestures {
     session.run(300 + 7 * Int(pause))
-    session.obey(orders_for(move, session.strip.setup))
+    session.obey(orders_for(gesture, session.strip.setup))
   }
 
   session.run(1000)
@@ -226,14 +233,14 @@ fn play(setup: Setup, bend: Bend, moves: [(u8, Move)]) -> Session {
 test "whatever the player does, and whenever, no blow is silent and none goes uncounted" (
   setup: Setup,
   bend: Bend,
-  moves: [(u8, Move); 6],
+  gestures: [(u8, Gesture); 6],
 ) {
-  play(setup, bend, moves).expect_match()
+  play(setup, bend, gestures).expect_match()
 }
 
-test "that holds for a swoop that ends with its slaps three samples apart" {
+test "no blow is silent or uncounted in a swoop that ends with its slaps three samples apart" {
   setup = Setup { strip: :wooden_ruler, overhang: 10.0, hold: 7.0 }
-  session = play(setup, Bend { amount: 0.894 }, List.filled(6, (u8(0), Move.slide(0.0))))
+  session = play(setup, Bend { amount: 0.894 }, List.filled(6, (u8(0), Gesture.slide(0.0))))
   session.expect_match()
   expect session.slaps.count(at => session.slaps.has(at - 3)) > 100
 }
@@ -270,7 +277,7 @@ test "a coin that comes down behind the finger is heard to clink" {
 }
 
 fn sound_alike(one: Setup, other: Setup, bend: Bend) -> Bool {
-  pause = (u8(255), Move.order(:release))
+  pause = (u8(255), Gesture.order(:release))
   play(one, bend, [pause]).samples == play(other, bend, [pause]).samples
 }
 

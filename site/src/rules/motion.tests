@@ -50,7 +50,7 @@ test "a squeak keeps time to its last slap, though a dip can be shorter than a t
   expect_slaps_on_time(setup.slid_to(each(5.0, 5.3, 8.0, 13.0)), 10 * ticks_a_second)
 }
 
-test "so does any short strip, with any load" (setup: Setup, share: Fraction) {
+test "any short strip, with any load, slaps on time" (setup: Setup, share: Fraction) {
   expect_slaps_on_time(setup.slid_to(5.0 + 25.0 * share * share), 4800)
 }
 
@@ -76,7 +76,7 @@ test "a swoop rises smoothly all the way in" {
   }
 }
 
-test "it spends four times as long up when that length is twice as long" {
+test "a strip spends four times as long up as down when its lifted length is twice as long" {
   var strip = twanged(Setup { overhang: 60.0, hold: 60.0 })
   var ticks_up = 0
   for _ in 0..ticks_a_second {
@@ -190,7 +190,7 @@ test "moving the coin in the middle of a twang doesn't launch it" {
   }
 }
 
-test "nor does moving it in from the tip, at any point of its hop" {
+test "moving the coin in from the tip doesn't launch it, at any point of its hop" {
   var strip = twanged(Setup { coin: 12.0 })
   run(edit strip, 2000 + 300 * each(0..6))
   strip.obey(:arrange(Setup { coin: 120.0 }))

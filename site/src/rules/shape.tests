@@ -7,7 +7,7 @@ test "going down, the strip lies flat on the desk and bends over the edge" {
   expect height(ruler, bend, 100.0).is_near(-12.0, 1e-9)
 }
 
-test "coming up, it lifts off the desk from under the finger" {
+test "coming up, the strip lifts off the desk from under the finger" {
   bend = Bend { half: :up, amount: 0.5 }
   expect height(ruler, bend, -44.0) == 0.0
   expect height(ruler, bend, -40.0) > 0.0

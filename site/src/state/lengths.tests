@@ -40,7 +40,7 @@ test "a strip that's dragged by either end follows the pointer to a thousandth o
   expect_lengths(tab, 141.446, 24.0)
 }
 
-test "so does one that has slipped from a pull" {
+test "a strip that has slipped from a pull follows the pointer to a thousandth of a millimeter" {
   tab = still_or_buzzing_desk(false)
   press_at(tab, 110.0, 0.0)
   drag_to(tab, 108.263, 45.0)
@@ -48,7 +48,7 @@ test "so does one that has slipped from a pull" {
   expect_lengths(tab, 106.626, 24.0)
 }
 
-test "so does the finger" {
+test "a dragged finger follows the pointer to a thousandth of a millimeter" {
   set_time_limit(2m)
   tab = still_or_buzzing_desk(each(false, true))
   press_at(tab, -60.263, -45.0)

@@ -67,7 +67,7 @@ test "a slide takes the desk back from a take, still buzzing" {
   expect shelf_shown(tab) == ["Take 1 7.7 s · 425 slaps"]
 }
 
-test "so does anything else that the player does to the desk, and the rest never comes" {
+test "whatever the player does to the desk ends a take, and the rest of it never comes" {
   set_time_limit(3m)
   (control, buzzes) = each(
     ("Putty", true),

@@ -104,7 +104,7 @@ test "no strip is drawn in the wood as it swings, and nor is its blur" {
   }
 }
 
-test "nor is one that's slid right in, which is drawn with its tip 5 mm past the edge" {
+test "a strip that's slid right in is drawn out of the wood, with its tip 5 mm past the edge" {
   tab = open_desk()
   tab.click(each("Plastic ruler", "Wooden ruler", "Hacksaw blade"))
   set_slider(tab, "Over the edge", "5")

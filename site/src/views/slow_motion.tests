@@ -56,7 +56,7 @@ test "the lit part begins at the edge going down, and at the finger coming up" {
   expect points_of(tab, ".free")[0].x == -hold
 }
 
-test "that holds when the finger is close to the edge of the desk" {
+test "coming up, the lit part begins at a finger that's close to the edge of the desk" {
   tab = open_desk()
   set_slider(tab, "Over the edge", "30")
   set_slider(tab, "Finger from the edge", "5")
