@@ -3,8 +3,8 @@
 // in another browser. That takes over a minute, so the gate leaves it out. README.md says how to run it.
 import assert from "node:assert/strict"
 import { setTimeout as sleep } from "node:timers/promises"
-import { inChromium } from "../test/chromium.mjs"
-import { listed, listenTo, playTake, shownFragment } from "../test/shelf.mjs"
+import { inChromium } from "../test/helpers/chromium.mjs"
+import { listed, listenTo, playTake, shownFragment } from "../test/helpers/shelf.mjs"
 
 // This runs in the page. It slides the strip and moves the finger every few milliseconds, which is
 // more often than a pointer would, and twangs each second, until the recording ends by itself.

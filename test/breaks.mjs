@@ -3,8 +3,8 @@
 // passes from the audio thread to the page and back again.
 import assert from "node:assert/strict"
 import { setTimeout as sleep } from "node:timers/promises"
-import { expectMatch, figure, findBlows, inChromium, isSounding, record } from "./chromium.mjs"
-import { breaks, freeze, switchSound } from "./interruptions.mjs"
+import { expectMatch, figure, findBlows, inChromium, isSounding, record } from "./helpers/chromium.mjs"
+import { breaks, freeze, switchSound } from "./helpers/interruptions.mjs"
 
 // A hidden tab gets no frames, so the page doesn't see how far the audio thread has got.
 async function checkSwitchedWhileHidden(page, other) {

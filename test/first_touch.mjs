@@ -2,10 +2,10 @@
 // Pulls the tip on a page that has only just been opened, when Chromium allows it no sound yet.
 import assert from "node:assert/strict"
 import { setTimeout as sleep } from "node:timers/promises"
-import { figure, inChromium, isSounding, removeSpeakers } from "./chromium.mjs"
-import { switchSound } from "./interruptions.mjs"
-import { onScreen, openPhone, touch } from "./phone.mjs"
-import { listenTo } from "./shelf.mjs"
+import { figure, inChromium, isSounding, removeSpeakers } from "./helpers/chromium.mjs"
+import { switchSound } from "./helpers/interruptions.mjs"
+import { onScreen, openPhone, touch } from "./helpers/phone.mjs"
+import { listenTo } from "./helpers/shelf.mjs"
 
 const isBuzzing = `!!document.querySelector(".blur")`
 const isBent = `document.querySelector(".mode").textContent === "Ready to let go"`

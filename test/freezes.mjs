@@ -3,8 +3,8 @@
 // learn how far the sound got.
 import assert from "node:assert/strict"
 import { setTimeout as sleep } from "node:timers/promises"
-import { expectMatch, figure, findBlows, inChromium, isSounding, record } from "./chromium.mjs"
-import { breaks, freeze, holdMessages } from "./interruptions.mjs"
+import { expectMatch, figure, findBlows, inChromium, isSounding, record } from "./helpers/chromium.mjs"
+import { breaks, freeze, holdMessages } from "./helpers/interruptions.mjs"
 
 // A hidden tab gets no frames, so the page's last look is four seconds old.
 async function checkFrozenWhileHidden(page, other) {

@@ -3,9 +3,9 @@
 // that long, so they run at the same time, each in a browser of its own.
 import assert from "node:assert/strict"
 import { setTimeout as sleep } from "node:timers/promises"
-import { figure, inChromium } from "./chromium.mjs"
-import { switchSound } from "./interruptions.mjs"
-import { shelfShown } from "./shelf.mjs"
+import { figure, inChromium } from "./helpers/chromium.mjs"
+import { switchSound } from "./helpers/interruptions.mjs"
+import { shelfShown } from "./helpers/shelf.mjs"
 
 const oneTwang = "Take 1: 3.9 s · 148 slaps"
 

@@ -2,9 +2,9 @@
 // Ends a take or a recording in Chromium, in a tab that's hidden and so gets no frames.
 import assert from "node:assert/strict"
 import { setTimeout as sleep } from "node:timers/promises"
-import { expectMatch, figure, findBlows, inChromium } from "./chromium.mjs"
-import { switchSound } from "./interruptions.mjs"
-import { deleteNewest, listed, shelfShown } from "./shelf.mjs"
+import { expectMatch, figure, findBlows, inChromium } from "./helpers/chromium.mjs"
+import { switchSound } from "./helpers/interruptions.mjs"
+import { deleteNewest, listed, shelfShown } from "./helpers/shelf.mjs"
 
 async function recordThreeTwangs(page) {
   await page.click("Record")

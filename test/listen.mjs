@@ -2,7 +2,7 @@
 // Plays the built page in Chromium, in real time, and records what it sends to the speakers. A page
 // test can't do this, because its clock is simulated and the audio thread's isn't.
 import assert from "node:assert/strict"
-import { expectMatch, figure, inChromium, record, removeSpeakers } from "./chromium.mjs"
+import { expectMatch, figure, inChromium, record, removeSpeakers } from "./helpers/chromium.mjs"
 
 // A slap is a sharp corner in the wave, far sharper than any in the few milliseconds before it.
 function countSlaps(samples) {

@@ -2,8 +2,8 @@
 // Swipes up and down all over the desk in Chromium. What's drawn under the finger says whether the
 // page should scroll, so this knows nothing of the unseen zones that take a press.
 import assert from "node:assert/strict"
-import { figure, inChromium, removeSpeakers } from "./chromium.mjs"
-import { openPhone, onScreen, touch } from "./phone.mjs"
+import { figure, inChromium, removeSpeakers } from "./helpers/chromium.mjs"
+import { openPhone, onScreen, touch } from "./helpers/phone.mjs"
 
 // This runs in the page. It sorts a grid of the scene's points into those on a thing that can be
 // dragged, and those on the bare blackboard, which is over a fingertip from anything else.

@@ -3,9 +3,9 @@
 // from the audio thread to the page, and back again.
 import assert from "node:assert/strict"
 import { setTimeout as sleep } from "node:timers/promises"
-import { figure, inChromium } from "./chromium.mjs"
-import { breaks, freeze } from "./interruptions.mjs"
-import { listed, listenTo, playTake } from "./shelf.mjs"
+import { figure, inChromium } from "./helpers/chromium.mjs"
+import { breaks, freeze } from "./helpers/interruptions.mjs"
+import { listed, listenTo, playTake } from "./helpers/shelf.mjs"
 
 async function breakOff(page, name) {
   await breaks[name].begin(page, page)

@@ -2,8 +2,8 @@
 // Records the tune in Chromium with the sound on, and listens to it being played back.
 import assert from "node:assert/strict"
 import { setTimeout as sleep } from "node:timers/promises"
-import { figure, inChromium } from "./chromium.mjs"
-import { listed, listenTo, playTake, shownFragment } from "./shelf.mjs"
+import { figure, inChromium } from "./helpers/chromium.mjs"
+import { listed, listenTo, playTake, shownFragment } from "./helpers/shelf.mjs"
 
 async function recordTune(page) {
   const performed = await listenTo(page, async () => {

@@ -3,8 +3,8 @@
 // Chromium. The audio thread plays on between the page's looks, so a page test can't do this.
 import assert from "node:assert/strict"
 import { setTimeout as sleep } from "node:timers/promises"
-import { figure, findBlows, inChromium, isSounding } from "./chromium.mjs"
-import { freeze } from "./interruptions.mjs"
+import { figure, findBlows, inChromium, isSounding } from "./helpers/chromium.mjs"
+import { freeze } from "./helpers/interruptions.mjs"
 
 // Waits for the strip to rest, and returns the big figure.
 async function expectAllCounted(page, what) {

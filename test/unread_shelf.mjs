@@ -2,8 +2,8 @@
 // Opens the page in Chromium while that refuses to read its storage, which a page test can't do.
 import assert from "node:assert/strict"
 import { setTimeout as sleep } from "node:timers/promises"
-import { inChromium, removeSpeakers } from "./chromium.mjs"
-import { deleteNewest, shelfShown, shownFragment } from "./shelf.mjs"
+import { inChromium, removeSpeakers } from "./helpers/chromium.mjs"
+import { deleteNewest, shelfShown, shownFragment } from "./helpers/shelf.mjs"
 
 // These run in the page before its own script does. They refuse until `allow`, which outlasts a reload.
 function refuseToOpen() {
