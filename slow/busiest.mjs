@@ -4,7 +4,8 @@
 import assert from "node:assert/strict"
 import { setTimeout as sleep } from "node:timers/promises"
 import { inChromium } from "../test/helpers/chromium.mjs"
-import { listed, listenTo, playTake, shownFragment } from "../test/helpers/shelf.mjs"
+import { listenTo, listenToButton } from "../test/helpers/listening.mjs"
+import { listed, shownFragment } from "../test/helpers/shelf.mjs"
 
 // This runs in the page. It slides the strip and moves the finger every few milliseconds, which is
 // more often than a pointer would, and twangs each second, until the recording ends by itself.
@@ -51,7 +52,8 @@ await inChromium(async open => {
     const friend = await openElsewhere(undefined, fragment)
     await friend.read(watchPauses)
     assert.equal(await listed(friend), performed.added)
-    assert.deepEqual(await playTake(friend, () => sleep(29_000)), performed)
+    const { blows, added } = await listenToButton(friend, "Play take", () => sleep(29_000))
+    assert.deepEqual([blows, added], [performed.blows, performed.added])
     console.log(`The friend heard the same, and paused for up to ${await friend.read("longestPause")} ms.`)
   })
 })

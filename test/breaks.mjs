@@ -3,12 +3,14 @@
 // passes from the audio thread to the page and back again.
 import assert from "node:assert/strict"
 import { setTimeout as sleep } from "node:timers/promises"
-import { expectMatch, figure, findBlows, inChromium, isSounding, record } from "./helpers/chromium.mjs"
+import { inChromium } from "./helpers/chromium.mjs"
+import { figure, isStill } from "./helpers/desk.mjs"
 import { breaks, freeze, switchSound } from "./helpers/interruptions.mjs"
+import { expectMatch, findBlows, isSounding, listenToButton } from "./helpers/listening.mjs"
 
 // A hidden tab gets no frames, so the page doesn't see how far the audio thread has got.
 async function checkSwitchedWhileHidden(page, other) {
-  const { counted, samples } = await record(page, "Twang", async () => {
+  const { blows, counted } = await listenToButton(page, "Twang", async () => {
     await page.until(isSounding)
     await other.show()
     await sleep(1000)
@@ -17,7 +19,7 @@ async function checkSwitchedWhileHidden(page, other) {
     await page.show()
   })
   assert(counted > 100)
-  assert.equal(findBlows(samples).length, counted, "each slap is heard once")
+  assert.equal(blows.length, counted, "each slap is heard once")
 }
 
 // The slaps that have been heard and counted so far.
@@ -50,7 +52,7 @@ async function checkBreak(page, tab, name) {
 
   // Swapping the strip stops it, and keeps the count.
   await page.click("Plastic ruler")
-  await page.until(`!document.querySelector(".blur")`)
+  await page.until(isStill)
   await sleep(600)
   const after = await tally(page)
   const [heard, counted] = [after.heard - before.heard, after.counted - before.counted]
@@ -77,7 +79,7 @@ async function checkFrozen(page) {
   await page.click("Twang")
   await page.until(isSounding)
   await freeze(page)
-  await page.until(`!document.querySelector(".blur")`)
+  await page.until(isStill)
   const counted = await figure(page, ".slaps .figure")
   await page.read("thaw()")
   await sleep(300)

@@ -2,12 +2,12 @@
 // Pulls the tip on a page that has only just been opened, when Chromium allows it no sound yet.
 import assert from "node:assert/strict"
 import { setTimeout as sleep } from "node:timers/promises"
-import { figure, inChromium, isSounding, removeSpeakers } from "./helpers/chromium.mjs"
+import { inChromium, removeSpeakers } from "./helpers/chromium.mjs"
+import { figure, isBuzzing } from "./helpers/desk.mjs"
 import { switchSound } from "./helpers/interruptions.mjs"
+import { isSounding, listenTo } from "./helpers/listening.mjs"
 import { onScreen, openPhone, touch } from "./helpers/phone.mjs"
-import { listenTo } from "./helpers/shelf.mjs"
 
-const isBuzzing = `!!document.querySelector(".blur")`
 const isBent = `document.querySelector(".mode").textContent === "Ready to let go"`
 
 async function pullTip(page, pixels) {

@@ -3,22 +3,20 @@
 // learn how far the sound got.
 import assert from "node:assert/strict"
 import { setTimeout as sleep } from "node:timers/promises"
-import { expectMatch, figure, findBlows, inChromium, isSounding, record } from "./helpers/chromium.mjs"
-import { breaks, freeze, holdMessages } from "./helpers/interruptions.mjs"
+import { inChromium } from "./helpers/chromium.mjs"
+import { figure } from "./helpers/desk.mjs"
+import { breaks, fallBehind, holdMessages } from "./helpers/interruptions.mjs"
+import { expectMatch, isSounding, listenToButton } from "./helpers/listening.mjs"
 
 // A hidden tab gets no frames, so the page's last look is four seconds old.
 async function checkFrozenWhileHidden(page, other) {
   await page.click("Hacksaw blade")
-  const { counted, samples } = await record(page, "Twang", async () => {
+  const { blows, counted } = await listenToButton(page, "Twang", async () => {
     await page.until(isSounding)
-    await other.show()
-    await sleep(4000)
-    await freeze(page)
-    await page.show()
-    await sleep(1500)
+    await fallBehind(page, other, { hiddenFor: 4000, shownFor: 1500 })
     await page.read(`speakers.resume().then(thaw)`)
   })
-  const heard = findBlows(samples).length
+  const heard = blows.length
   assert.deepEqual([counted, await figure(page, ".total")], [263, 263])
   assert(heard <= counted, `After a freeze while hidden: ${heard} heard, ${counted} counted`)
   assert.equal((await expectMatch(page, "Twang", "The twang after that")).length, 263)
@@ -29,7 +27,7 @@ async function checkFrozenWhileHidden(page, other) {
 // slap is heard twice just when those add up to more than the twang has.
 async function checkUnanswered(page, tab, name, isHeld) {
   const what = `After ${name} with no answer, ${tab === page ? "in view" : "while hidden"}`
-  const { counted, samples } = await record(page, "Twang", async () => {
+  const { blows, counted } = await listenToButton(page, "Twang", async () => {
     await page.until(isSounding)
     await tab.show()
     await sleep(1200)
@@ -40,7 +38,7 @@ async function checkUnanswered(page, tab, name, isHeld) {
     await breaks[name].end(page)
     await page.read("thaw()")
   })
-  const heard = findBlows(samples).length
+  const heard = blows.length
   assert.equal(counted, 148, `${what}: ${counted} counted`)
   assert(heard <= counted, `${what}: ${heard} heard, ${counted} counted`)
   console.log(`${what}: ${heard} slaps were heard, and ${counted} were counted.`)

@@ -3,22 +3,16 @@
 // that long, so they run at the same time, each in a browser of its own.
 import assert from "node:assert/strict"
 import { setTimeout as sleep } from "node:timers/promises"
-import { figure, inChromium } from "./helpers/chromium.mjs"
+import { inChromium } from "./helpers/chromium.mjs"
+import { figure, isStill } from "./helpers/desk.mjs"
 import { switchSound } from "./helpers/interruptions.mjs"
-import { shelfShown } from "./helpers/shelf.mjs"
+import { shelfShown, startRecording } from "./helpers/shelf.mjs"
 
 const oneTwang = "Take 1: 3.9 s · 148 slaps"
 
-async function startRecording(page) {
-  await page.show()
-  await page.click("Record")
-  await page.until(`document.querySelector(".recorder.on")`)
-  await page.click("Twang")
-  await page.until(`document.querySelector(".blur")`)
-}
-
 async function recordUnseen(open) {
   const [other, page] = [await open(), await open()]
+  await page.show()
   await startRecording(page)
   await sleep(2000)
   await other.show()
@@ -46,7 +40,7 @@ async function checkGoingBack(open) {
 
 // Each is on another strip, and is doing something else when its tab is hidden.
 const performances = {
-  "Wooden ruler": page => page.until(`!document.querySelector(".blur")`),
+  "Wooden ruler": page => page.until(isStill),
   "Spoon": page => page.click("A bit of Grieg"),
   "Hacksaw blade": page => page.slide("Over the edge", 200),
 }
@@ -57,6 +51,7 @@ async function checkSeveralAtOnce(open) {
   for (const [strip, perform] of Object.entries(performances)) {
     const page = await open()
     await page.click(strip)
+    await page.show()
     await startRecording(page)
     await perform(page)
     pages.push(page)

@@ -2,18 +2,19 @@
 // Ends a take or a recording in Chromium, in a tab that's hidden and so gets no frames.
 import assert from "node:assert/strict"
 import { setTimeout as sleep } from "node:timers/promises"
-import { expectMatch, figure, findBlows, inChromium } from "./helpers/chromium.mjs"
+import { inChromium } from "./helpers/chromium.mjs"
+import { figure, isOver, isStill, startBuzzing } from "./helpers/desk.mjs"
 import { switchSound } from "./helpers/interruptions.mjs"
-import { deleteNewest, listed, shelfShown } from "./helpers/shelf.mjs"
+import { expectMatch, findBlows } from "./helpers/listening.mjs"
+import { deleteNewest, listed, shelfShown, startRecording } from "./helpers/shelf.mjs"
 
 async function recordThreeTwangs(page) {
-  await page.click("Record")
-  await page.until(`document.querySelector(".recorder.on")`)
-  for (let i = 0; i < 3; i++) {
-    await page.click("Twang")
-    await page.until(`document.querySelector(".blur")`)
-    await page.until(`!document.querySelector(".blur")`)
+  await startRecording(page)
+  for (let again = 0; again < 2; again++) {
+    await page.until(isStill)
+    await startBuzzing(page)
   }
+  await page.until(isStill)
   await page.click("Stop")
   await page.until(`document.querySelector(".facts")`)
   assert.equal(await listed(page), 444)
@@ -49,16 +50,13 @@ async function checkDeleted(page, other) {
 // The button is pressed by a script, which stands for a press just after the tab's last frame.
 async function checkEndedBy(page, other, button) {
   const before = await shelfShown(other)
-  await page.click("Record")
-  await page.until(`document.querySelector(".recorder.on")`)
-  await page.click("Twang")
-  await page.until(`document.querySelector(".blur")`)
+  await startRecording(page)
   await other.show()
   await page.read(`[...document.querySelectorAll("button")]
     .find(button => button.textContent === "${button}").click()`)
   await other.until(`document.querySelectorAll(".facts").length > ${before.length}`)
   await page.show()
-  await page.until(`!document.querySelector(".blur, progress")`)
+  await page.until(isOver)
   for (const tab of [page, other]) assert.deepEqual((await shelfShown(tab)).slice(1), before, button)
 }
 

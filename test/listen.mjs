@@ -2,7 +2,9 @@
 // Plays the built page in Chromium, in real time, and records what it sends to the speakers. A page
 // test can't do this, because its clock is simulated and the audio thread's isn't.
 import assert from "node:assert/strict"
-import { expectMatch, figure, inChromium, record, removeSpeakers } from "./helpers/chromium.mjs"
+import { inChromium, removeSpeakers } from "./helpers/chromium.mjs"
+import { figure } from "./helpers/desk.mjs"
+import { expectMatch, listenToButton } from "./helpers/listening.mjs"
 
 // A slap is a sharp corner in the wave, far sharper than any in the few milliseconds before it.
 function countSlaps(samples) {
@@ -22,7 +24,7 @@ function countSlaps(samples) {
 }
 
 async function twang(page, meanwhile) {
-  const { counted, samples } = await record(page, "Twang", meanwhile)
+  const { counted, samples } = await listenToButton(page, "Twang", meanwhile)
   return { counted, heard: countSlaps(samples) }
 }
 
@@ -67,7 +69,7 @@ async function checkHighPitches(page) {
 // A phone does this for a call. The twang then ends in silence, and the audio thread mustn't play the
 // rest of it later.
 async function checkInterrupted(page) {
-  await record(page, "Twang", () => page.read("speakers.suspend()"))
+  await listenToButton(page, "Twang", () => page.read("speakers.suspend()"))
 
   // A slow message gives the audio thread time to play that twang, if it still has it.
   await page.read(`{

@@ -2,7 +2,9 @@
 // Listens to strips that are slid right in, in Chromium and in real time.
 import assert from "node:assert/strict"
 import { setTimeout as sleep } from "node:timers/promises"
-import { expectMatch, figure, findBlows, inChromium } from "./helpers/chromium.mjs"
+import { inChromium } from "./helpers/chromium.mjs"
+import { figure } from "./helpers/desk.mjs"
+import { expectMatch, findBlows } from "./helpers/listening.mjs"
 
 async function setUp(page, strip, overhang, hold) {
   await page.click(strip)

@@ -2,8 +2,9 @@
 // Swipes up and down all over the desk in Chromium. What's drawn under the finger says whether the
 // page should scroll, so this knows nothing of the unseen zones that take a press.
 import assert from "node:assert/strict"
-import { figure, inChromium, removeSpeakers } from "./helpers/chromium.mjs"
-import { openPhone, onScreen, touch } from "./helpers/phone.mjs"
+import { inChromium, removeSpeakers } from "./helpers/chromium.mjs"
+import { figure, isBuzzing } from "./helpers/desk.mjs"
+import { onScreen, openPhone, touch } from "./helpers/phone.mjs"
 
 // This runs in the page. It sorts a grid of the scene's points into those on a thing that can be
 // dragged, and those on the bare blackboard, which is over a fingertip from anything else.
@@ -53,7 +54,7 @@ async function swipe(page, from, down) {
   await nextDraw(page)
 }
 
-const deskState = `[...document.querySelectorAll(".amount, .blur")].map(part => part.textContent).join()`
+const deskState = `[...document.querySelectorAll(".amount")].map(part => part.textContent).concat(${isBuzzing}).join()`
 
 async function check(open, { screen, strip, sliders, buzzes }) {
   const page = await openPhone(open, ...screen, removeSpeakers)

@@ -3,9 +3,10 @@
 // from the audio thread to the page, and back again.
 import assert from "node:assert/strict"
 import { setTimeout as sleep } from "node:timers/promises"
-import { figure, inChromium } from "./helpers/chromium.mjs"
-import { breaks, freeze } from "./helpers/interruptions.mjs"
-import { listed, listenTo, playTake } from "./helpers/shelf.mjs"
+import { inChromium } from "./helpers/chromium.mjs"
+import { breaks, fallBehind } from "./helpers/interruptions.mjs"
+import { listenTo, listenToButton } from "./helpers/listening.mjs"
+import { listed } from "./helpers/shelf.mjs"
 
 async function breakOff(page, name) {
   await breaks[name].begin(page, page)
@@ -15,7 +16,7 @@ async function breakOff(page, name) {
 
 // It has a twang, a pause from about 0.6 s, and a second twang on another ruler from about 1.6 s.
 async function recordAcrossBreak(page) {
-  const { added } = await listenTo(page, async () => {
+  const { counted, added } = await listenTo(page, async () => {
     await page.click("Record")
     await page.click("Twang")
     await sleep(600)
@@ -27,50 +28,46 @@ async function recordAcrossBreak(page) {
     await page.click("Stop")
   })
   assert.equal(await listed(page), added, "a take that was recorded across a break")
-  return { slaps: added, lastTwang: await figure(page, ".slaps .figure") }
+  return { slaps: added, lastTwang: counted }
 }
 
 // The sound comes back within the take, so its end is heard.
 async function checkBreak(page, take, name) {
-  const { blows, added } = await playTake(page, async () => {
+  const { blows, counted, added } = await listenToButton(page, "Play take", async () => {
     await sleep(600)
     await breakOff(page, name)
   })
   const what = `A take with ${name}: ${blows.length} heard, ${added} counted`
-  assert.deepEqual([added, await figure(page, ".slaps .figure")], [take.slaps, take.lastTwang], what)
+  assert.deepEqual([added, counted], [take.slaps, take.lastTwang], what)
   assert(take.slaps - take.lastTwang < blows.length && blows.length <= added, what)
   console.log(`${what}.`)
 }
 
 // The audio thread gets into the second twang, while the page's last look is of the first.
-async function fallBehind(page, other) {
-  await other.show()
-  await sleep(3000)
-  await freeze(page)
-  await page.show()
-  await sleep(1300)
+async function answerLate(page, other) {
+  await fallBehind(page, other)
   await page.read("speakers.resume().then(thaw)")
 }
 
 async function checkFrozen(page, other, take) {
-  const { blows, added } = await playTake(page, () => fallBehind(page, other))
+  const { blows, counted, added } = await listenToButton(page, "Play take", () => answerLate(page, other))
   const what = `A take with a freeze: ${blows.length} heard, ${added} counted`
-  assert.deepEqual([added, await figure(page, ".slaps .figure")], [take.slaps, take.lastTwang], what)
+  assert.deepEqual([added, counted], [take.slaps, take.lastTwang], what)
   assert(blows.length <= added, what)
   console.log(`${what}.`)
 }
 
 // The player's twang gets the number that the take's second one had on the audio thread.
 async function checkCutShortWhileBehind(page, other) {
-  const { blows, added } = await playTake(page, async () => {
-    await fallBehind(page, other)
+  const { blows, counted, added } = await listenToButton(page, "Play take", async () => {
+    await answerLate(page, other)
     await page.click("Twang")
   })
   assert.equal(added, blows.length, "a frozen take that's cut short still counts what was heard")
 
   // The click can come before the take's change of ruler, or on a busy machine just after it.
   const ruler = await page.read(`document.querySelector(".choices [aria-pressed=true]").textContent`)
-  assert.equal(await figure(page, ".slaps .figure"), { "Plastic ruler": 148, "Wooden ruler": 277 }[ruler])
+  assert.equal(counted, { "Plastic ruler": 148, "Wooden ruler": 277 }[ruler])
 }
 
 await inChromium(async open => {

@@ -2,15 +2,16 @@
 // Records the tune in Chromium with the sound on, and listens to it being played back.
 import assert from "node:assert/strict"
 import { setTimeout as sleep } from "node:timers/promises"
-import { figure, inChromium } from "./helpers/chromium.mjs"
-import { listed, listenTo, playTake, shownFragment } from "./helpers/shelf.mjs"
+import { inChromium } from "./helpers/chromium.mjs"
+import { isOver, startBuzzing } from "./helpers/desk.mjs"
+import { listenTo, listenToButton } from "./helpers/listening.mjs"
+import { listed, shownFragment } from "./helpers/shelf.mjs"
 
 async function recordTune(page) {
   const performed = await listenTo(page, async () => {
     await page.click("Record")
-    await page.click("A bit of Grieg")
-    await page.until(`document.querySelector(".blur")`)
-    await page.until(`!document.querySelector(".blur, .tricks [aria-pressed=true]")`)
+    await startBuzzing(page, "A bit of Grieg")
+    await page.until(isOver)
     await page.click("Stop")
   })
   assert(performed.blows.length > 1000)
@@ -20,8 +21,9 @@ async function recordTune(page) {
 }
 
 async function expectSame(page, performed, what, meanwhile) {
-  assert.deepEqual(await playTake(page, meanwhile), performed, what)
-  assert.equal(await figure(page, ".slaps .figure"), 428)
+  const { blows, counted, added } = await listenToButton(page, "Play take", meanwhile)
+  assert.deepEqual([blows, added], [performed.blows, performed.added], what)
+  assert.equal(counted, 428)
   console.log(`${what}: ${performed.added} slaps were counted, and each was heard at its own sample.`)
 }
 

@@ -3,12 +3,14 @@
 // Chromium. The audio thread plays on between the page's looks, so a page test can't do this.
 import assert from "node:assert/strict"
 import { setTimeout as sleep } from "node:timers/promises"
-import { figure, findBlows, inChromium, isSounding } from "./helpers/chromium.mjs"
-import { freeze } from "./helpers/interruptions.mjs"
+import { inChromium } from "./helpers/chromium.mjs"
+import { figure, isBuzzing, isOver, startBuzzing } from "./helpers/desk.mjs"
+import { fallBehind } from "./helpers/interruptions.mjs"
+import { findBlows, isSounding } from "./helpers/listening.mjs"
 
 // Waits for the strip to rest, and returns the big figure.
 async function expectAllCounted(page, what) {
-  await page.until(`!document.querySelector(".blur, .tricks [aria-pressed=true]")`)
+  await page.until(isOver)
   await sleep(500)
   const [heard, total] = [findBlows(await page.read("heard")).length, await figure(page, ".total")]
   assert(heard > 0)
@@ -18,8 +20,7 @@ async function expectAllCounted(page, what) {
 }
 
 async function checkTune(page) {
-  await page.click("A bit of Grieg")
-  await page.until(`document.querySelector(".blur")`)
+  await startBuzzing(page, "A bit of Grieg")
   assert.equal(await expectAllCounted(page, "The tune"), 428)
 }
 
@@ -30,26 +31,22 @@ async function checkQuickTwangs(page) {
     await page.click("Twang")
     await sleep(i)
   }
-  await page.until(`document.querySelector(".blur")`)
+  await page.until(isBuzzing)
   await expectAllCounted(page, "Thirty quick twangs")
 }
 
-// Plays in a hidden tab, and freezes. The page then goes on from far behind what's been heard.
-async function fallBehind(page, other) {
+// The blade buzzes for long enough to outlast `fallBehind`.
+async function twangBlade(page) {
   await page.show()
   await page.click("Hacksaw blade")
   await page.click("Twang")
   await page.until(isSounding)
-  await other.show()
-  await sleep(3000)
-  await freeze(page)
-  await page.show()
-  await sleep(1300)
 }
 
 // The player ends that twang before the page has caught up. The audio thread's late answer has the
 // slaps that are missing, whether it comes before that or after.
 async function checkCutShortWhileBehind(page, other, answersFirst) {
+  await twangBlade(page)
   await fallBehind(page, other)
   if (answersFirst) await page.read("speakers.resume().then(thaw)")
   await sleep(100)
@@ -61,6 +58,7 @@ async function checkCutShortWhileBehind(page, other, answersFirst) {
 }
 
 async function checkTwangWhileBehind(page, other) {
+  await twangBlade(page)
   await fallBehind(page, other)
   await page.read("thaw()")
   await page.click("Twang")

@@ -3,7 +3,8 @@
 import assert from "node:assert/strict"
 import { setTimeout as sleep } from "node:timers/promises"
 import { inChromium, removeSpeakers } from "./helpers/chromium.mjs"
-import { deleteNewest, shelfShown, shownFragment } from "./helpers/shelf.mjs"
+import { isStill } from "./helpers/desk.mjs"
+import { deleteNewest, shelfShown, shownFragment, startRecording } from "./helpers/shelf.mjs"
 
 // These run in the page before its own script does. They refuse until `allow`, which outlasts a reload.
 function refuseToOpen() {
@@ -44,10 +45,7 @@ async function stored(page) {
 
 async function recordTake(page, meanwhile = async () => {}) {
   const before = (await names(page)).length
-  await page.click("Record")
-  await page.until(`document.querySelector(".recorder.on")`)
-  await page.click("Twang")
-  await page.until(`document.querySelector(".blur")`)
+  await startRecording(page)
   await meanwhile()
   await page.click("Stop")
   await page.until(`document.querySelectorAll(".shelf .facts").length > ${before}`)
@@ -129,7 +127,7 @@ async function checkRefusedLater(open) {
 // The take is stored twice, so its new name has to reach the copy that's listed.
 async function checkRenamedAfterKeep(open) {
   const first = await open(removeSpeakers)
-  await recordTake(first, () => first.until(`!document.querySelector(".blur")`))
+  await recordTake(first, () => first.until(isStill))
   const page = await open(refusing(refuseToOpen), await shownFragment(first))
   assert.deepEqual(await notices(page), [unread])
   await allow(page)

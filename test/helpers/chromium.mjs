@@ -1,5 +1,4 @@
-// What the scripts here share. It opens the built page in Chromium, and records what that sends to
-// the speakers.
+// Opens the built page in Chromium, and copies what that sends to the speakers into its `heard`.
 import assert from "node:assert/strict"
 import { spawn } from "node:child_process"
 import { once } from "node:events"
@@ -39,25 +38,6 @@ function tapSpeakers() {
 export function removeSpeakers() {
   window.heard = []
   window.isReady = delete window.AudioContext
-}
-
-// The samples at which blows land, at any pitch. site/src/rules/listening.tests says how it works.
-export function findBlows(samples) {
-  const notches = 15
-  let wave = samples.map(sample => sample / Math.sqrt(1 - sample * sample))
-  for (let notch = 0; notch < notches; notch++) {
-    const cosine = 0.25 + 0.75 * Math.cos(Math.PI * (notch + 0.5) / notches)
-    wave = wave.map((sample, i) =>
-      (sample - 2 * cosine * (wave[i - 1] ?? 0) + (wave[i - 2] ?? 0)) / (2 + 2 * cosine))
-  }
-  const blows = []
-  for (let i = 2 * notches; i < wave.length; i++) {
-    if (Math.abs(wave[i]) > 2e-6) {
-      blows.push(i)
-      i += 2 * notches
-    }
-  }
-  return blows
 }
 
 async function serveSite() {
@@ -136,34 +116,6 @@ async function openPage(send, url, prepare) {
   await load("Page.navigate", { url })
   return { read, until, click, slide, show, reload, close, command }
 }
-
-// Presses a button that twangs, does `meanwhile`, and waits for the sound to die away.
-export async function record(page, button, meanwhile = async () => {}) {
-  await page.read("heard.length = 0")
-  await page.click(button)
-  await page.until(`document.querySelector(".blur")`)
-  await meanwhile()
-  await page.until(`!document.querySelector(".blur")`)
-  await sleep(500)
-  return { counted: await figure(page, ".slaps .figure"), samples: await page.read("heard") }
-}
-
-export async function figure(page, selector) {
-  const text = await page.read(`document.querySelector("${selector}").textContent`)
-  return Number(text.replace(/[^\d.]/g, ""))
-}
-
-// Plays a twang or a trick, and returns its blows, which have to be the slaps on the screen.
-export async function expectMatch(page, button, what) {
-  const { counted, samples } = await record(page, button)
-  const blows = findBlows(samples)
-  assert(counted > 100)
-  assert.equal(blows.length, counted, `${what}: ${blows.length} heard, ${counted} counted`)
-  console.log(`${what}: ${counted} slaps were heard and counted.`)
-  return blows
-}
-
-export const isSounding = `heard.slice(-4800).some(sample => Math.abs(sample) > 0.02)`
 
 // Starts Chromium, with an empty shelf, and gives `play` a function that opens the page in a new tab.
 export async function inChromium(play) {

@@ -1,4 +1,5 @@
-// The ways in which the scripts here break the sound off.
+// The ways in which the scripts break the sound off.
+import { setTimeout as sleep } from "node:timers/promises"
 
 // Presses the switch in one tab, and waits for the page to hear of it.
 export async function switchSound(tab, page, from, to) {
@@ -45,4 +46,14 @@ export function holdMessages(page, condition = "true") {
 export async function freeze(page) {
   await holdMessages(page, `speakers.state !== "running"`)
   await breaks["a phone call"].begin(page)
+}
+
+// The sound plays on in a hidden tab, which doesn't look at it, and then freezes. Once the tab is
+// shown, the page gives up waiting for an answer, and goes on from far behind what's been heard.
+export async function fallBehind(page, other, { hiddenFor = 3000, shownFor = 1300 } = {}) {
+  await other.show()
+  await sleep(hiddenFor)
+  await freeze(page)
+  await page.show()
+  await sleep(shownFor)
 }

@@ -1,4 +1,4 @@
-// What the scripts about touch screens share.
+// An emulated phone, and a finger on its screen.
 
 export async function openPhone(open, width, height, prepare) {
   const page = await open(prepare)

@@ -1,6 +1,12 @@
-// What the scripts about takes share.
-import { setTimeout as sleep } from "node:timers/promises"
-import { figure, findBlows } from "./chromium.mjs"
+// Recording a take, and working the shelf.
+import { figure, startBuzzing } from "./desk.mjs"
+
+// Presses Record, and begins the take with a twang.
+export async function startRecording(page) {
+  await page.click("Record")
+  await page.until(`document.querySelector(".recorder.on")`)
+  await startBuzzing(page)
+}
 
 // The slaps that the newest take lists, or else the one that was sent.
 export const listed = page => figure(page, ".facts span:last-child")
@@ -14,27 +20,6 @@ export async function deleteNewest(page) {
   await page.until(`document.querySelector("dialog[open]")`)
   await page.read(`[...document.querySelectorAll("dialog button")]
     .find(button => button.textContent === "Delete").click()`)
-}
-
-// Waits for the desk to fall quiet. It returns the samples at which blows were heard, counted from
-// the first, and what the total has grown by.
-export async function listenTo(page, perform) {
-  await page.read("heard.length = 0")
-  const before = await figure(page, ".total")
-  await perform()
-  await page.until(`!document.querySelector(".blur, progress")`)
-  await sleep(500)
-  const blows = findBlows(await page.read("heard"))
-  return { blows: blows.map(at => at - blows[0]), added: await figure(page, ".total") - before }
-}
-
-// Plays the newest take, and does `meanwhile` once its strip is buzzing.
-export function playTake(page, meanwhile = async () => {}) {
-  return listenTo(page, async () => {
-    await page.click("Play take")
-    await page.until(`document.querySelector(".blur")`)
-    await meanwhile()
-  })
 }
 
 // Has the browser refuse to copy, and reads the link that the page shows instead.

@@ -2,7 +2,8 @@
 //
 // At a high pitch, each slap lands while the last is still ringing. But all of that ringing is in
 // tones below 16 kHz, and only the start of a blow has anything higher. So with those tones notched
-// out, each blow is a short click in silence. test/helpers/chromium.mjs finds them in the same way.
+// out, each blow is a short click in silence. test/helpers/listening.mjs finds them in the same
+// way.
 import math { pi, tau }
 import ./deck { Command, Deck }
 import ./helpers { full_pull }
