@@ -64,6 +64,25 @@ test "the coin can be dragged from the desk to the strip, and off again" {
   expect tab.attribute(css(".load.coin"), "transform") == "translate(-105.00,27.00)"
 }
 
+test "a load that's being carried is on the strip only while it's near it" {
+  set_time_limit(2m)
+  tab = open_desk()
+  press_at(tab, -105.0, 26.0)
+
+  // These are above the strip, below it, past its tip, and behind a load's farthest place.
+  for margin in [-1.0, 1.0] {
+    for (x, y) in [
+      (80.0, -35.0 - margin),
+      (80.0, 18.0 + margin),
+      (135.0 + margin, 0.0),
+      (-30.0 - margin, 0.0),
+    ] {
+      drag_to(tab, x, y)
+      expect tab.is_checked("Coin") == (margin < 0.0)
+    }
+  }
+}
+
 test "a click on the putty sticks it on, and another takes it off" {
   tab = open_desk()
   flip(tab, css(".load.putty"))

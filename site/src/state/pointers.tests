@@ -1,7 +1,7 @@
 import test_tabs { BrowserTab, css, wait }
 import ../page_helpers {
-  amount_of, drag_to, is_buzzing, lose_focus, open_desk, points_of, press_at, scene, settle,
-  slaps_shown, total_shown,
+  amount_of, drag_to, is_buzzing, lose_focus, open_desk, points_of, press_at, scene, set_slider,
+  settle, slaps_shown, total_shown,
 }
 
 with test_tabs
@@ -121,4 +121,33 @@ test "a pull is laid down when the window loses the focus, and a right click doe
   tab.right_click(scene)
   wait(200ms)
   expect not is_buzzing(tab) and total_shown(tab) == "0 in all"
+}
+
+test "the free end can be tapped up to 30 mm past its tip, 55 mm above the desk and 50 below" {
+  set_time_limit(2m)
+  tab = open_desk()
+  overhang = each(60.0, 120.0)
+  set_slider(tab, "Over the edge", "{overhang}")
+  for margin in [-1.0, 1.0] {
+    for (x, y) in [
+      (overhang + 30.0 + margin, 40.0),
+      (55.0, -55.0 - margin),
+      (55.0, 50.0 + margin),
+    ] {
+      press_at(tab, x, y)
+      tab.pointer_up()
+      settle()
+      expect is_buzzing(tab) == (margin < 0.0)
+      tab.press("0")
+      settle()
+    }
+  }
+}
+
+test "the wood slides the strip from 28 mm above the desk's top to 42 mm below" {
+  (y, overhang) = each((-29.0, 120.0), (-27.0, 130.0), (41.0, 130.0), (43.0, 120.0))
+  tab = open_desk()
+  press_at(tab, -175.0, y)
+  drag_to(tab, -165.0, y)
+  expect amount_of(tab, "Over the edge").is_near(overhang, 0.7)
 }
