@@ -53,9 +53,9 @@ async function checkHighPitches(page) {
   await page.slide("Finger from the edge", 4)
   const blows = await expectMatch(page, "Twang", "A buzz of 1,500 Hz")
 
-  // The audio thread kept that length exactly. The strip can be grabbed to 30 mm past its tip.
-  const reach = await page.read(`document.querySelector(".free-end").getAttribute("width")`)
-  assert(Math.abs(reach - 60.0123) < 1e-9, `The strip reaches to ${reach - 30} mm`)
+  // The audio thread kept that length exactly.
+  const overhang = await page.read(`document.querySelector(".strip[data-overhang]").dataset.overhang`)
+  assert(Math.abs(overhang - 30.0123) < 1e-9, `The strip reaches to ${overhang} mm`)
 
   // This also fails if the browser plays the samples at another rate than they were made for.
   const seconds = (blows.at(-1) - blows[0]) / await page.read("speakers.sampleRate")

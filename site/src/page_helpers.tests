@@ -42,6 +42,11 @@ pub fn pitch_shown(tab: BrowserTab) -> Text { tab.texts(css(".pitch .figure"))[0
 
 pub fn overhang_shown(tab: BrowserTab) -> Text { tab.texts(css(".amount"))[0] }
 
+// Where the strip really is, and not just where its slider says.
+pub fn overhang_drawn(tab: BrowserTab) -> F64 {
+  tab.attribute(css(".strip:not(.blur)"), "data-overhang")?.to_float() else panic("it has no length")
+}
+
 pub fn slaps_shown(tab: BrowserTab) -> Int {
   tab.texts(css(".slaps .figure"))[0].replace(",", "").to_int() else panic("it isn't a count")
 }

@@ -1,15 +1,11 @@
 // No way of setting a length rounds it. Chromium places a pointer to about 0.0001 mm, and each drag
 // here is by an amount that no likely rounding would leave alone.
 import test_tabs { BrowserTab, css, wait }
-import ../page_helpers { amount_of, drag_to, open_desk, press_at, scene, set_slider }
+import ../page_helpers {
+  amount_of, drag_to, open_desk, overhang_drawn, press_at, scene, set_slider,
+}
 
 with test_tabs
-
-// Where the strip really is, and not just where its slider says. It can be grabbed to 30 mm past
-// its tip.
-fn overhang_drawn(tab: BrowserTab) -> F64 {
-  (tab.attribute(css(".free-end"), "width")?.to_float() else panic("it has no width")) - 30.0
-}
 
 fn expect_lengths(tab: BrowserTab, overhang: F64, hold: F64) {
   wait(300ms)  // A swinging strip glides there.

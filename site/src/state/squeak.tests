@@ -1,8 +1,8 @@
 // Sliding a strip right in, and back out.
 import test_tabs { css, wait }
 import ../page_helpers {
-  amount_of, drag_to, is_buzzing, open_desk, overhang_shown, pitch_shown, press_at, set_slider,
-  settle, slaps_shown, swipe, total_shown, twang_until_still,
+  amount_of, drag_to, is_buzzing, open_desk, overhang_drawn, overhang_shown, pitch_shown, press_at,
+  set_slider, settle, slaps_shown, swipe, total_shown, twang_until_still,
 }
 
 with test_tabs
@@ -65,7 +65,7 @@ test "a swoop carries on up through 30 mm, on the board and in both pictures" {
 
   expect pitches == pitches.sorted() and pitches.any(hertz => 352.2 < hertz < 575.0)
   expect pitch_shown(tab) == "575.3 Hz" and 435 <= slaps_shown(tab) <= 445
-  expect tab.attribute(css(".free-end"), "width") == "50"
+  expect overhang_drawn(tab) == 20.0
   expect tab.texts(css(".swoop-key")) == ["pitch, 38 to 575 Hz"]
   set_slider(tab, "Moment of the twang", "72000")
   expect tab.texts(css(".length")) == ["going down: 20 mm, 1680 Hz", "coming up: 44 mm, 347 Hz"]

@@ -74,10 +74,11 @@ pub fn on_top(setup: Setup, bend: Bend, from_tip: F64, depth: F64) -> Point {
   project(x, height(setup, bend, x) + setup.strip.thickness, depth)
 }
 
+// The drawing is rounded to hundredths, so the tests read the exact length from `data-overhang`.
 pub view StripArt(setup: Setup, bend: Bend) {
   live slices = ribs(setup, bend)
 
-  <g class="strip {setup.strip.name}">
+  <g class="strip {setup.strip.name}" data-overhang={setup.overhang}>
     <polygon class="front" points={front_face(@slices)}/>
     <polygon class="top" points={top_face(@slices)}/>
     match setup.strip {
