@@ -16,8 +16,23 @@ const shortest_pull = 22.0
 // When a pull goes this far past a full bend, the tip slips off.
 const slips_at = 1.3
 
-// A finger on the blackboard `near_free_end` can tap or slide it, but going up or down scrolls.
-pub type Part = free_end | near_free_end | shaft | finger | load(Load)
+// A load that's carried settles on the strip when it's this near: above and below the desk's top,
+// past the tip, and behind the farthest place that it can go.
+const settles_above = 35.0
+const settles_below = 18.0
+const settles_past_tip = 15.0
+const settles_behind = 30.0
+
+// What a press takes hold of. In the scene, each has a zone or a picture of the same name.
+pub type Part =
+  // It can be tapped, pulled or slid.
+  | free_end
+  // The blackboard around that is the same, except that a finger going up or down scrolls the page.
+  | near_free_end
+  // The strip's other end and the wood around it, which slide it.
+  | shaft
+  | hand
+  | load(Load)
 
 type Grip =
   // The free end can be tapped, pulled or slid, and the first movement says which.
@@ -32,9 +47,9 @@ type Grip =
 
 var grips = Map<Int, Grip>()
 
-pub fn press(pointer: Int, part: Part, at: Point) {
+pub fn press(pointer: Int, part: Part, at: Point, is_finger: Bool) {
   // A grip remembers exactly where the strip or the finger was beside the pointer.
-  claim if part == :finger {
+  claim if part == :hand {
     identical(@grips.get(pointer), some(:holding(desk.arranged.hold + at.x)))
   }
 
@@ -43,9 +58,10 @@ pub fn press(pointer: Int, part: Part, at: Point) {
   }
 
   @grips[pointer] = match part {
-    :free_end | :near_free_end => :undecided(at, part == :free_end)
+    :free_end => :undecided(at, can_pull: true)
+    :near_free_end => :undecided(at, can_pull: not is_finger)
     :shaft => sliding_from(at)
-    :finger => :holding(desk.arranged.hold + at.x)
+    :hand => :holding(desk.arranged.hold + at.x)
     :load(load) => :touching(load, at)
   }
 }
@@ -91,11 +107,11 @@ pub fn move(pointer: Int, to: Point) {
 
 fn is_tap(from: Point, to: Point) -> Bool { (to.x - from.x).hypot(to.y - from.y) < tap_distance }
 
-// A load settles on the strip whenever it's carried near the part where loads can go.
 fn carry(pointer: Int, load: Load, to: Point) {
   @grips[pointer] = :carrying(load, to)
   from_tip = desk.arranged.overhang - to.x
-  if -35.0 < to.y < 18.0 and -15.0 < from_tip < farthest_place + 30.0 {
+  if -settles_above < to.y < settles_below
+      and -settles_past_tip < from_tip < farthest_place + settles_behind {
     loads.put_at(load, from_tip)
   } else {
     loads.set_on(load, false)

@@ -1,6 +1,7 @@
 // The browser's sound, and whether the player wants it.
 import browser
 import storage
+import ./touch { is_finger }
 import ../rules/motion { ticks_a_second }
 
 live choice = storage.slot("sound", true, shows_notice: false)
@@ -9,12 +10,12 @@ pub live is_wanted = @choice.value
 pub var is_missing = false
 var audio: AudioContext? = none
 
-// A browser allows sound as soon as a mouse is pressed, but not until a finger or a pen has lifted.
+// A browser allows sound as soon as a mouse is pressed, but not until a finger has lifted.
 var is_allowed = false
 pub live waits_for_lift = @is_wanted and not @is_missing and not @is_allowed
 
 pub fn pointer_down(event: PointerEvent) {
-  if not (event.touch or event.pen) { @is_allowed = true }
+  if not is_finger(event) { @is_allowed = true }
   wake()
 }
 

@@ -1,11 +1,11 @@
 .scene { display: block; width: 100%; touch-action: pan-y; user-select: none; -webkit-user-select: none }
 
 /* Dragging these never scrolls. Chromium ignores touch-action on a shape unless it's a block. */
-.shaft, .within-touch, .load, .hand, .scene :global(.strip) { display: block; touch-action: none }
+.shaft, .free-end, .load, .hand, .scene :global(.strip) { display: block; touch-action: none }
 
 .zone { fill: transparent }
 .shaft { cursor: ew-resize }
-.free-end, .within-touch, .load { cursor: grab }
+.near-free-end, .free-end, .load { cursor: grab }
 .hand { cursor: col-resize }
 
 .hint { opacity: 0.8 }

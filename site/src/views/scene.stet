@@ -8,6 +8,22 @@ import ../rules/setup { Setup }
 import ../rules/shape { Bend, Point, height }
 import ../state/desk
 import ../state/pointers { Part }
+import ../state/touch { is_finger }
+
+// Unseen zones take the presses. These say how far each reaches, in the scene's millimeters. Above
+// and below are from the desk's top.
+const shaft_above = 28.0
+const shaft_below = 42.0
+const near_above = 55.0
+const near_below = 50.0
+const near_past_tip = 30.0
+
+// How far a finger can miss the free end and still pull it. That makes it 44 pixels thick on a phone.
+const fingertip = 25.0
+
+// A load's zone is a circle, whose middle is a little above its base.
+const load_radius = 12.0
+const load_middle = 4.0
 
 fn point_of(event: PointerEvent) -> Point {
   scale = scene_width / event.width
@@ -18,12 +34,12 @@ pub view Scene() {
   live setup = desk.strip.setup
 
   // A part notes that it was pressed, and then the event bubbles up to the scene, which knows
-  // where.
+  // where. If parts overlap, the one that's drawn later gets the press.
   var pressed: Part? = none
 
   fn press(event: PointerEvent) {
     part = replace(edit @pressed, none) else return
-    if event.button == 0 { pointers.press(event.id, part, point_of(event)) }
+    if event.button == 0 { pointers.press(event.id, part, point_of(event), is_finger(event)) }
   }
 
   <svg
@@ -43,21 +59,21 @@ pub view Scene() {
     <rect
       class="zone shaft"
       x={scene_left}
-      y="-28"
+      y={-shaft_above}
       width={-scene_left}
-      height="70"
+      height={shaft_above + shaft_below}
       on.pointerdown={@pressed = :shaft}
     />
     <rect
-      class="zone free-end"
-      y="-55"
-      width={@setup.overhang + 30.0}
-      height="105"
-      on.pointerdown={@pressed = if event.touch or event.pen { :near_free_end } else { :free_end }}
+      class="zone near-free-end"
+      y={-near_above}
+      width={@setup.overhang + near_past_tip}
+      height={near_above + near_below}
+      on.pointerdown={@pressed = :near_free_end}
     />
     <polygon
-      class="zone within-touch"
-      points={within_touch(@setup, desk.strip.swing)}
+      class="zone free-end"
+      points={free_end_zone(@setup, desk.strip.swing)}
       on.pointerdown={@pressed = :free_end}
     />
     for load in Load.all {
@@ -66,7 +82,7 @@ pub view Scene() {
         transform={placement(load)}
         on.pointerdown={@pressed = :load(load)}
       >
-        <circle class="zone" cy="-4" r="12"/>
+        <circle class="zone" cy={-load_middle} r={load_radius}/>
         match load {
           :putty => <PuttyArt grams={loads.lump.grams} is_from_above={true}/>
           :coin => <CoinArt is_from_above={true}/>
@@ -76,18 +92,15 @@ pub view Scene() {
     <g
       class="hand"
       transform="translate({coordinates(project(-@setup.hold, @setup.strip.thickness, 0.0))})"
-      on.pointerdown={@pressed = :finger}
+      on.pointerdown={@pressed = :hand}
     >
       <Hand/>
     </g>
   </svg>
 }
 
-// How far a finger can miss the strip and still pull it. That makes it 44 pixels thick on a phone.
-const fingertip = 25.0
-
 // The outline of everywhere that the free end swings, and a fingertip more.
-fn within_touch(setup: Setup, swing: F64) -> Text {
+fn free_end_zone(setup: Setup, swing: F64) -> Text {
   polygon(
     alongside(setup, Bend { half: :up, amount: swing }, -fingertip)
       + alongside(setup, Bend { half: :down, amount: swing }, fingertip).reversed()
