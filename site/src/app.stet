@@ -11,6 +11,7 @@ import ./state/performer
 import ./state/shelf
 import ./state/speaker
 import ./views/controls { Controls }
+import ./views/drawing { scene_height, scene_width }
 import ./views/readouts { Readouts }
 import ./views/scene { Scene }
 import ./views/slow_motion { SlowMotion }
@@ -44,7 +45,12 @@ view Page() {
       <SoundSwitch/>
       <Sent/>
     </header>
-    <section class="board" aria-label="The desk">
+    <section
+      class="board"
+      aria-label="The desk"
+      style.--scene-width={scene_width}
+      style.--scene-height={scene_height}
+    >
       <Scene/>
       <Readouts/>
       <button class="twang" on.click={desk.twang()}>"Twang"</button>

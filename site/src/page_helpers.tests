@@ -44,7 +44,8 @@ pub fn overhang_shown(tab: BrowserTab) -> Text { tab.texts(css(".amount"))[0] }
 
 // Where the strip really is, and not just where its slider says.
 pub fn overhang_drawn(tab: BrowserTab) -> F64 {
-  tab.attribute(css(".strip:not(.blur)"), "data-overhang")?.to_float() else panic("it has no length")
+  tab.attribute(css(".strip:not(.blur)"), "data-overhang")?.to_float()
+    else panic("it has no length")
 }
 
 pub fn slaps_shown(tab: BrowserTab) -> Int {

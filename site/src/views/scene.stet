@@ -18,7 +18,7 @@ const near_above = 55.0
 const near_below = 50.0
 const near_past_tip = 30.0
 
-// How far a finger can miss the free end and still pull it. That makes it 44 pixels thick on a phone.
+// How far a finger can miss the strip and still pull it. That makes it 44 pixels thick on a phone.
 const fingertip = 25.0
 
 // A load's zone is a circle, whose middle is a little above its base.
@@ -39,7 +39,9 @@ pub view Scene() {
 
   fn press(event: PointerEvent) {
     part = replace(edit @pressed, none) else return
-    if event.button == 0 { pointers.press(event.id, part, point_of(event), is_finger(event)) }
+    if event.button == 0 {
+      pointers.press(event.id, part, point_of(event), is_finger(event))
+    }
   }
 
   <svg
