@@ -1,7 +1,7 @@
 import test_tabs { BrowserTab, css, in_row, wait }
 import ../page_helpers {
-  delete_take, is_buzzing, names_shown, open_slow_desk, record_twang, rename_take, settle_slowly,
-  shelf_shown, total_shown,
+  delete_take, is_buzzing, names_shown, open_slow_desk, play_out, record_twang, rename_take,
+  settle_slowly, shelf_shown, total_shown,
 }
 
 with test_tabs
@@ -159,4 +159,38 @@ test "a take that this page can't make sense of isn't passed over in silence" {
     and tab.texts(css(".shelf > p")) == [
       "This page couldn't read the shelf, so takes may be missing. Reloading may bring them back.",
     ]
+}
+
+// Stores a take just as the earlier releases did.
+fn store_old_take(tab: BrowserTab, key: Str, id: Int, name: Str, turn: Int) {
+  tape = `{"setup":{"strip":"plastic_ruler","overhang":120,"hold":24},`
+    + `"first_pull":{"half":"down","amount":0.9},`
+    + `"cues":[{"tick":100,"move":{"slide":61.7}}],"ticks":4800}`
+  item = "\{\"id\":{id},\"name\":\"{name}\",\"tape\":{tape},\"slaps\":10\}"
+  tab.store_file("takes/{key}", "\{\"item\":{item},\"turn\":{turn}\}".bytes)
+}
+
+test "takes that earlier releases stored are listed, played, renamed and deleted, under any key" {
+  set_time_limit(2m)
+  tab = open_slow_desk()
+  store_old_take(tab, "7", 7, "First", 1)
+  store_old_take(tab, "9", 9, "Second", 2)
+
+  // These two were added to an unread shelf, by a clock that was far ahead.
+  store_old_take(tab, "7-4000000000000", 7, "Kept again", 4_000_000_000_000)
+  store_old_take(tab, "8-4000000000001", 8, "Third", 4_000_000_000_001)
+  tab.reload()
+  settle_slowly()
+  expect names_shown(tab) == ["Third", "Second", "First"] and tab.count(css(".shelf > p")) == 0
+  tab.click(in_row("First", "Play take"))
+  play_out(tab)
+  expect total_shown(tab) == "10 in all"
+
+  record_takes(tab, 1)
+  rename_take(tab, "Second", "By id")
+  rename_take(tab, "Third", "By time")
+  delete_take(tab, "First")
+  tab.reload()
+  settle_slowly()
+  expect names_shown(tab) == ["Take 1", "By time", "By id"]
 }
