@@ -2,12 +2,14 @@
 import ./desk
 import ./performer
 import ./sharing
-import ./shelf { Outcome }
+import ./shelf
 import ../rules/deck { Recording }
 import ../rules/take { Id, Take }
 import ../rules/tape { longest_take }
 
-// What came of the latest recording.
+// What came of the latest press of Record. A blank recording never gets as far as the shelf.
+pub type Outcome = blank | from_shelf(shelf.Outcome)
+
 pub var outcome: Outcome? = none
 
 // Where a take is listed. One that has been sent and kept is in both places.
@@ -23,7 +25,7 @@ pub action record() {
 
   // A recording that has only just been stopped is still on its way to the shelf.
   if shelf.room <= (if desk.deck.mode == :recording { 1 } else { 0 }) {
-    @outcome = :no_room
+    @outcome = :from_shelf(:no_room)
     return
   }
 
@@ -48,7 +50,7 @@ pub fn finish(recording: Recording) {
     :blank => @outcome = :blank
     :made(tape) => {
       if tape.ticks == longest_take { performer.stop() }
-      @outcome = shelf.add_recording(tape)
+      @outcome = :from_shelf(shelf.add_recording(tape))
     }
   }
 }

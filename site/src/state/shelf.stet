@@ -2,12 +2,14 @@
 import clock { random_id }
 import storage
 import widgets/dialog
-import ../rules/shelving { Shelved, capacity, first_copies, free_number, newest_first, next_turn }
+import ../rules/shelving {
+  Shelved, capacity, first_copies, free_number, newest_first, next_rank, rank_above_unread,
+}
 import ../rules/take { Id, Name, Take, id_count }
 import ../rules/tape { Tape }
 
 // What came of trying to add a take.
-pub type Outcome = blank | no_room | shelved(Id) | already_shelved(Id)
+pub type Outcome = no_room | shelved(Id) | already_shelved(Id)
 
 live stored = storage.records<Shelved>("takes", shows_notice: false)
 
@@ -35,18 +37,15 @@ pub fn keep(item: Take) -> Outcome {
 }
 
 fn add(item: Take) -> Outcome {
-  turn = next_turn(@stored.all.values())
-  if @is_unread {
-    // The clock makes it newer than the unread takes, and a key of its own can't replace one.
-    late_turn = max(turn, Clock.now().ms())
-    @stored.set("{item.id}-{late_turn}", Shelved { item, turn: late_turn })
-  } else {
-    @stored.set("{item.id}", Shelved { item, turn })
-  }
-
+  readable = @stored.all.values()
+  rank = if @is_unread { rank_above_unread(readable, Clock.now()) } else { next_rank(readable) }
+  shelved = Shelved { item, rank }
+  @stored.set(shelved.key(), shelved)
   :shelved(item.id)
 }
 
+// A take that was kept again while the shelf was unread is stored more than once. Only its first
+// copy is listed, but a change has to reach them all, or another would show once that one has gone.
 fn keys_of(id: Id) -> List<Text> {
   @stored.all.keys().filter(key => @stored.all.get(key)?.item.id == id)
 }

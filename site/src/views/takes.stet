@@ -30,7 +30,11 @@ pub view Recorder() {
       match desk.mode {
         :waiting => "Waiting for a twang"
         :recording => "Recording"
-        else => if recorder.outcome is some(outcome) { {describe(outcome)} }
+        else => match recorder.outcome {
+          some(:blank) => "There was no twang, so nothing was kept."
+          some(:from_shelf(outcome)) => "{describe(outcome)}"
+          none => {}
+        }
       }
     </p>
   </section>
@@ -39,7 +43,6 @@ pub view Recorder() {
 // It says nothing once it's no longer true.
 fn describe(outcome: Outcome) -> Text {
   match outcome {
-    :blank => "There was no twang, so nothing was kept."
     :no_room if shelf.room > 0 => ""
     :no_room => "The shelf is full, since it holds {capacity} takes. Delete one to make room."
     :shelved(_) | :already_shelved(_) if shelf.has_failed => storage_warning
