@@ -5,8 +5,8 @@ import ./rules/instrument { Instrument }
 import ./rules/resonator { Resonator }
 import ./rules/tricks { Trick }
 import ./rules/voice { Voice }
-import ./state/desk
 import ./state/keyboard
+import ./state/orders
 import ./state/performer
 import ./state/shelf
 import ./state/speaker
@@ -53,7 +53,7 @@ view Page() {
     >
       <Scene/>
       <Readouts/>
-      <button class="twang" on.click={desk.twang()}>"Twang"</button>
+      <button class="twang" on.click={orders.twang()}>"Twang"</button>
     </section>
     <Recorder/>
     <Tricks/>

@@ -1,19 +1,16 @@
-// What's on the desk now, and the orders that are on their way to it.
+// What's on the desk now. This also keeps its time, and hands it to the audio thread and back.
 import browser
 import sound
 import tab
 import worker { Kept }
+import ./orders
 import ./recorder
 import ./speaker
-import ../rules/deck { Command, Deck }
+import ../rules/deck { Deck }
 import ../rules/film { Film, sample }
 import ../rules/instrument { Instrument, Look }
 import ../rules/motion { Motion, ticks_a_second }
 import ../rules/setup { Setup }
-import ../rules/shape { Bend }
-import ../rules/tape { Tape }
-
-const firm_pull = Bend { half: :down, amount: 0.9 }
 
 // A browser may say that it's playing while its device takes no samples. After this many seconds of
 // that, the twang goes on in silence until it takes some again.
@@ -21,9 +18,6 @@ const longest_stall = 0.4
 
 // How often a hidden tab looks at its recording. A browser may stretch that to a second.
 const hidden_look_gap = 250ms
-
-// What the player or a take has asked for. A swinging strip takes a moment to glide there.
-pub var arranged = Setup {}
 
 pub var strip = Motion(Setup {})
 
@@ -33,7 +27,6 @@ pub var film = sample()
 // It's given the same commands as the audio thread's, at the same ticks.
 pub var deck = Deck()
 
-var commands: List<Command> = []
 var last_frame = 0.0
 
 // Each twang is a performance, except that all of a take is one. This counts those that have begun.
@@ -42,81 +35,24 @@ var performances = 0
 // The total at the end of one that the page had to finish without the audio thread's answer.
 var total_unanswered = 0
 
-// How many times the player has slid, pulled or twanged the strip.
-pub var player_moves = 0
-
-// How far the strip has ever been slid in while it was swinging.
-var slid_in = 0.0
-pub live has_swooped = @slid_in > 20.0
-
 // What the deck will be doing once it has had its commands, which the buttons show at once.
-pub live mode = @deck.mode_after(@commands)
+pub live mode = @deck.mode_after(orders.commands)
 
 // How far a recording or a take has got.
-pub live elapsed = if @deck.is_running() and @commands.all(command => command is :order(_)) {
+pub live elapsed = if @deck.is_running() and orders.commands.all(command => command is :order(_)) {
   @deck.elapsed
 } else {
   0
 }
 
-live is_busy = is_moving() or not @commands.is_empty()
+live is_busy = is_moving() or not orders.commands.is_empty()
 
 // A hidden tab gets no frames, but its commands still have to be obeyed, and a recording that the
 // audio thread goes on with has to be kept when it ends.
-live is_needed_unseen =
-  not tab.visible and (not @commands.is_empty() or (@deck.mode == :recording and speaker.is_wanted))
+live is_needed_unseen = not tab.visible
+  and (not orders.commands.is_empty() or (@deck.mode == :recording and speaker.is_wanted))
 
 fn is_moving() -> Bool { @strip.state == :swinging or @deck.is_running() }
-
-pub fn arrange(wanted: Setup) {
-  // The strip is sent just what was asked for.
-  claim @arranged == wanted and identical(@commands, old @commands + [:order(:arrange(wanted))])
-
-  @arranged = wanted
-  @commands.push(:order(:arrange(wanted)))
-}
-
-pub fn slide_to(overhang: F64) {
-  claim @arranged == (old @arranged).slid_to(overhang)
-  claim identical(@commands, old @commands + [:order(:arrange(@arranged))])
-
-  // Only a strip that really moves in counts toward the swoop.
-  claim if @arranged.overhang >= old @arranged.overhang { identical(@slid_in, old @slid_in) }
-
-  @player_moves += 1
-  slid = @arranged.slid_to(overhang)
-  if @strip.state == :swinging and slid.overhang < @arranged.overhang {
-    @slid_in += @arranged.overhang - slid.overhang
-  }
-
-  arrange(slid)
-}
-
-pub fn pull(bend: Bend) {
-  @player_moves += 1
-  @commands.push(:order(:pull(bend)))
-}
-
-pub fn release() { @commands.push(:order(:release)) }
-pub fn hush() { @commands.push(:order(:hush)) }
-
-pub fn twang(bend: Bend = firm_pull) {
-  pull(bend)
-  release()
-}
-
-// A twang that isn't the player's own.
-pub fn flick() {
-  @commands.extend([:order(:pull(firm_pull)), :order(:release)])
-}
-
-pub fn record() { @commands.push(:record) }
-pub fn stop() { @commands.push(:stop) }
-
-pub fn play(tape: Tape) {
-  @arranged = tape.setup
-  @commands.push(:play(tape))
-}
 
 // The strip moves on the audio thread whenever there's sound, and the page only watches. So the
 // count that's shown comes from the very ticks that were heard.
@@ -165,7 +101,7 @@ fn clocks() -> (Int, Int) { (@strip.ticks, @deck.elapsed) }
 
 fn move_aloud(edit instrument: Kept<Instrument>, starts_afresh: Bool) {
   latest: (Motion, Deck)? = if starts_afresh { (@strip, @deck) } else { none }
-  sent = copy @commands
+  sent = copy orders.commands
   look = await instrument.run((edit it) => {
     if latest is some((page_strip, page_deck)) { it.take_up(page_strip, page_deck) }
     seen = it.look()
@@ -240,14 +176,14 @@ fn next_turn() -> F64 {
     },
     () => {
       await until @is_needed_unseen
-      if @commands.is_empty() { await sleep(hidden_look_gap) }
+      if orders.commands.is_empty() { await sleep(hidden_look_gap) }
       0.0
     },
   )
 }
 
 fn move_silently(seconds: F64) {
-  if seconds == 0.0 and @commands.is_empty() { return }
+  if seconds == 0.0 and orders.commands.is_empty() { return }
   var moved = copy @strip
 
   // A hidden tab gets no frames, so a long gap counts as a short one.
@@ -264,21 +200,16 @@ fn move_silently(seconds: F64) {
     @deck = running
   }
 
-  report(moved, @commands.size)
+  report(moved, orders.commands.size)
 }
 
 // More commands may have joined the queue while the first ones were with the audio thread.
 fn report(seen: Motion, obeyed: Size) {
   var moved = copy seen
-  for command in @commands[..obeyed] { @deck.obey(command, edit moved) }
-  @commands.remove_range(0, obeyed)
+  for command in orders.commands[..obeyed] { @deck.obey(command, edit moved) }
+  orders.cross_off(obeyed, moved)
   if moved.twangs != seen.twangs { @performances += 1 }
   show(moved)
-
-  // The controls follow a take, unless they're ahead of the strip.
-  if not @commands.any(command => command is :order(:arrange(_)) | :play(_)) {
-    @arranged = moved.arranged()
-  }
 
   for recording in @deck.collect() { recorder.finish(recording) }
 }

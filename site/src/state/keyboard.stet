@@ -1,6 +1,6 @@
 // T or a digit twangs the strip, and the left and right arrows slide it while they're held.
-import ./desk
 import ./frames { each_frame }
+import ./orders
 import ../rules/shape { Bend, fraction }
 
 var is_left_down = false
@@ -11,12 +11,12 @@ live direction = (if @is_right_down { 1.0 } else { 0.0 }) - (if @is_left_down { 
 pub fn key_down(event: KeyEvent) {
   if event.ctrl or event.meta or event.alt { return }
   match event.key {
-    "t" | "T" => if not event.repeat { desk.twang() }
+    "t" | "T" => if not event.repeat { orders.twang() }
     "ArrowLeft" => @is_left_down = true
     "ArrowRight" => @is_right_down = true
     else => {
       bend = bend_for(event) else return
-      if not event.repeat { desk.twang(bend: bend) }
+      if not event.repeat { orders.twang(bend: bend) }
     }
   }
 
@@ -50,7 +50,7 @@ task slide {
   await each_frame(seconds => {
     held_for += seconds
     speed = min(0.1 + 3.0 * held_for, 1.0)
-    desk.slide_to(desk.arranged.overhang * (@direction * speed * seconds).exp())
+    orders.slide_to(orders.arranged.overhang * (@direction * speed * seconds).exp())
   })
 }
 

@@ -1,5 +1,5 @@
 // The putty and the coin. Each remembers how it was last used, so that it can be put back.
-import ./desk
+import ./orders
 import ../rules/setup {
   Place, Putty, Setup, heaviest_putty, lightest_putty, nearest_place_to, within,
 }
@@ -11,25 +11,25 @@ pub var coin_place: Place = 60.0
 
 pub fn is_on(load: Load) -> Bool {
   match load {
-    :putty => desk.arranged.putty is not none
-    :coin => desk.arranged.coin is not none
+    :putty => orders.arranged.putty is not none
+    :coin => orders.arranged.coin is not none
   }
 }
 
 pub fn set_on(load: Load, is_wanted: Bool) {
-  desk.arrange(match load {
-    :putty => Setup { ..desk.arranged, putty: if is_wanted { @lump } else { none } }
-    :coin => Setup { ..desk.arranged, coin: if is_wanted { @coin_place } else { none } }
+  orders.arrange(match load {
+    :putty => Setup { ..orders.arranged, putty: if is_wanted { @lump } else { none } }
+    :coin => Setup { ..orders.arranged, coin: if is_wanted { @coin_place } else { none } }
   })
 }
 
 pub fn put_at(load: Load, from_tip: F64) {
   // A load stays just where it's put.
   claim if load == :putty {
-    desk.arranged.putty?.place == some(nearest_place_to(from_tip))
+    orders.arranged.putty?.place == some(nearest_place_to(from_tip))
   }
 
-  claim if load == :coin { desk.arranged.coin == some(nearest_place_to(from_tip)) }
+  claim if load == :coin { orders.arranged.coin == some(nearest_place_to(from_tip)) }
 
   match load {
     :putty => @lump.place = nearest_place_to(from_tip)
@@ -46,8 +46,8 @@ pub fn weigh_putty(grams: F64) {
 
 // A take moves the loads too.
 task follow_desk {
-  restart on desk.arranged.putty, desk.arranged.coin
+  restart on orders.arranged.putty, orders.arranged.coin
 
-  if desk.arranged.putty is some(putty) { @lump = putty }
-  if desk.arranged.coin is some(place) { @coin_place = place }
+  if orders.arranged.putty is some(putty) { @lump = putty }
+  if orders.arranged.coin is some(place) { @coin_place = place }
 }

@@ -1,7 +1,7 @@
 // What each pointer is doing to the things on the desk. Points are in the scene's millimeters, with
 // y running down the screen.
-import ./desk
 import ./loads { Load }
+import ./orders
 import ./speaker
 import ../rules/setup { farthest_place }
 import ../rules/pitch { Half }
@@ -50,18 +50,18 @@ var grips = Map<Int, Grip>()
 pub fn press(pointer: Int, part: Part, at: Point, is_finger: Bool) {
   // A grip remembers exactly where the strip or the finger was beside the pointer.
   claim if part == :hand {
-    identical(@grips.get(pointer), some(:holding(desk.arranged.hold + at.x)))
+    identical(@grips.get(pointer), some(:holding(orders.arranged.hold + at.x)))
   }
 
   claim if part == :shaft {
-    identical(@grips.get(pointer), some(:sliding(desk.arranged.overhang - at.x)))
+    identical(@grips.get(pointer), some(:sliding(orders.arranged.overhang - at.x)))
   }
 
   @grips[pointer] = match part {
     :free_end => :undecided(at, can_pull: true)
     :near_free_end => :undecided(at, can_pull: not is_finger)
     :shaft => sliding_from(at)
-    :hand => :holding(desk.arranged.hold + at.x)
+    :hand => :holding(orders.arranged.hold + at.x)
     :load(load) => :touching(load, at)
   }
 }
@@ -76,19 +76,21 @@ pub fn carried_to(load: Load) -> Point? {
 }
 
 fn sliding_from(at: Point) -> Grip {
-  claim result is :sliding(offset) and identical(offset, desk.arranged.overhang - at.x)
+  claim result is :sliding(offset) and identical(offset, orders.arranged.overhang - at.x)
 
-  :sliding(desk.arranged.overhang - at.x)
+  :sliding(orders.arranged.overhang - at.x)
 }
 
 pub fn move(pointer: Int, to: Point) {
   // A dragged strip or finger goes just where the pointer takes it, with no rounding.
   claim if old @grips.get(pointer) is some(:sliding(offset)) {
-    desk.arranged == (old desk.arranged).slid_to(to.x + offset) and identical(@grips, old @grips)
+    orders.arranged == (old orders.arranged).slid_to(to.x + offset)
+      and identical(@grips, old @grips)
   }
 
   claim if old @grips.get(pointer) is some(:holding(offset)) {
-    desk.arranged == (old desk.arranged).held_at(offset - to.x) and identical(@grips, old @grips)
+    orders.arranged == (old orders.arranged).held_at(offset - to.x)
+      and identical(@grips, old @grips)
   }
 
   if @grips.get(pointer) is some(:undecided(from, can_pull)) {
@@ -98,8 +100,8 @@ pub fn move(pointer: Int, to: Point) {
   match @grips.get(pointer) else return {
     :undecided(_, _) | :scrolling => {}
     :pulling(from_y) => pull(pointer, to.y - from_y, to)
-    :sliding(offset) => desk.slide_to(to.x + offset)
-    :holding(offset) => desk.arrange(desk.arranged.held_at(offset - to.x))
+    :sliding(offset) => orders.slide_to(to.x + offset)
+    :holding(offset) => orders.arrange(orders.arranged.held_at(offset - to.x))
     :touching(load, from) => if not is_tap(from, to) { carry(pointer, load, to) }
     :carrying(load, _) => carry(pointer, load, to)
   }
@@ -109,7 +111,7 @@ fn is_tap(from: Point, to: Point) -> Bool { (to.x - from.x).hypot(to.y - from.y)
 
 fn carry(pointer: Int, load: Load, to: Point) {
   @grips[pointer] = :carrying(load, to)
-  from_tip = desk.arranged.overhang - to.x
+  from_tip = orders.arranged.overhang - to.x
   if -settles_above < to.y < settles_below
       and -settles_past_tip < from_tip < farthest_place + settles_behind {
     loads.put_at(load, from_tip)
@@ -129,18 +131,18 @@ fn decide(from: Point, to: Point, can_pull: Bool) -> Grip {
 // It doesn't slip while the browser would keep that twang from being heard.
 fn pull(pointer: Int, distance: F64, at: Point) {
   half = if distance >= 0.0 { Half.down } else { Half.up }
-  share = distance.abs() / max(travel(desk.arranged, half), shortest_pull)
-  desk.pull(Bend { half, amount: fraction(share) })
+  share = distance.abs() / max(travel(orders.arranged, half), shortest_pull)
+  orders.pull(Bend { half, amount: fraction(share) })
   if share > slips_at and not speaker.waits_for_lift {
-    desk.release()
+    orders.release()
     @grips[pointer] = sliding_from(at)
   }
 }
 
 pub fn lift(pointer: Int) {
   match @grips.swap_remove(pointer) else return {
-    :undecided(_, _) => desk.twang()
-    :pulling(_) => desk.release()
+    :undecided(_, _) => orders.twang()
+    :pulling(_) => orders.release()
     :touching(load, _) => loads.set_on(load, not loads.is_on(load))
     else => {}
   }
@@ -148,7 +150,7 @@ pub fn lift(pointer: Int) {
 
 // An interrupted pull eases the strip back, without a twang.
 pub fn cancel(pointer: Int) {
-  if @grips.swap_remove(pointer) is some(:pulling(_)) { desk.hush() }
+  if @grips.swap_remove(pointer) is some(:pulling(_)) { orders.hush() }
 }
 
 task let_go_on_leaving {

@@ -1,5 +1,6 @@
 // The buttons of the tape deck.
 import ./desk
+import ./orders
 import ./performer
 import ./sharing
 import ./shelf
@@ -31,18 +32,18 @@ pub action record() {
 
   @outcome = none
   performer.stop()
-  desk.record()
+  orders.record()
 }
 
 pub fn play(item: Take, row: Row) {
   performer.stop()
   @last_played = row
-  desk.play(item.tape)
+  orders.play(item.tape)
 }
 
 pub fn stop() {
   performer.stop()
-  desk.stop()
+  orders.stop()
 }
 
 pub fn finish(recording: Recording) {
@@ -66,5 +67,5 @@ fn is_listed(row: Row) -> Bool {
 task stop_with_its_row {
   run while @playing is some(row) and not is_listed(row)
 
-  desk.stop()
+  orders.stop()
 }

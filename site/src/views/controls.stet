@@ -3,9 +3,9 @@ import ../rules/setup {
   farthest_hold, farthest_place, heaviest_putty, lightest_putty, nearest_hold, nearest_place,
 }
 import ../rules/strips { Strip }
-import ../state/desk
 import ../state/keyboard
 import ../state/loads { Load }
+import ../state/orders
 
 pub view Controls() {
   <div class="controls">
@@ -33,8 +33,8 @@ view Things() {
     <div class="choices">
       for strip in Strip.all {
         <button
-          aria-pressed={strip == desk.arranged.strip}
-          on.click={desk.arrange(desk.arranged.with_strip(strip))}
+          aria-pressed={strip == orders.arranged.strip}
+          on.click={orders.arrange(orders.arranged.with_strip(strip))}
         >
           <span class="swatch {strip.name}"></span>
           {strip.label}
@@ -45,7 +45,7 @@ view Things() {
 }
 
 view Lengths() {
-  live setup = desk.arranged
+  live setup = orders.arranged
 
   <section class="card" aria-label="Where to hold it">
     <h2>"Where to hold it"</h2>
@@ -55,7 +55,7 @@ view Lengths() {
       amount={@setup.overhang}
       least={@setup.strip.shortest()}
       most={@setup.strip.longest()}
-      on.slide={desk.slide_to(value)}
+      on.slide={orders.slide_to(value)}
     />
     <Slider
       label="Finger from the edge"
@@ -64,7 +64,7 @@ view Lengths() {
       least={nearest_hold}
       most={farthest_hold}
       grows_leftward={true}
-      on.slide={desk.arrange(desk.arranged.held_at(value))}
+      on.slide={orders.arrange(orders.arranged.held_at(value))}
     />
   </section>
 }

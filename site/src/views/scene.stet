@@ -7,6 +7,7 @@ import ./strip_art { Blur, StripArt }
 import ../rules/setup { Setup }
 import ../rules/shape { Bend, Point, height }
 import ../state/desk
+import ../state/orders
 import ../state/pointers { Part }
 import ../state/touch { is_finger }
 
@@ -143,7 +144,7 @@ view Hint() {
       <path d="M{arrow} 14q3 14 0 30m-5 -7l5 7l6 -6"/>
       <text x={hint_left} y="60">"pull down and let go"</text>
     </g>
-  } else if not desk.has_swooped {
+  } else if not orders.has_swooped {
     <g class="hint">
       <path d="M130 58q-35 4 -70 0m7 -4l-7 4l7 6"/>
       <text x={hint_left} y="78">"drag it in while it buzzes"</text>
