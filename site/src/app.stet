@@ -5,6 +5,7 @@ import ./rules/instrument { Instrument }
 import ./rules/resonator { Resonator }
 import ./rules/tricks { Trick }
 import ./rules/voice { Voice }
+import ./state/handover  // Its task keeps the strip moving.
 import ./state/keyboard
 import ./state/orders
 import ./state/performer
