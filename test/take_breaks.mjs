@@ -46,7 +46,10 @@ async function checkBreak(page, take, name) {
 // The audio thread gets into the second twang, while the page's last look is of the first.
 async function answerLate(page, other) {
   await fallBehind(page, other)
-  await page.read("speakers.resume().then(thaw)")
+  await page.read("thawedAt = Infinity; speakers.resume().then(thaw).then(() => thawedAt = heard.length)")
+
+  // A twang would begin in silence until the answer has come, as it has once more samples follow.
+  await page.until("heard.length > thawedAt + 480")
 }
 
 async function checkFrozen(page, other, take) {
