@@ -65,12 +65,37 @@ async function checkTwangWhileBehind(page, other) {
   assert.equal(await expectAllCounted(page, "A second twang while the page was behind"), 263)
 }
 
+// The answer comes only once a new twang has slapped, and those slaps aren't the first one's. The
+// speakers stay asleep, so all that's heard is the first.
+async function checkAnswerAfterNextTwang(page, other) {
+  await twangBlade(page)
+  await fallBehind(page, other)
+  await page.read("speakers.resume = async () => {}")
+  await page.click("Twang")
+  await sleep(500)
+  await page.read("thaw()")
+  await page.click("Plastic ruler")
+  await page.until(isOver)
+  await sleep(500)
+  const [heard, silent] = [findBlows(await page.read("heard")).length, await figure(page, ".slaps .figure")]
+  assert(silent > 0)
+  assert.equal(await figure(page, ".total"), heard + silent)
+}
+
 await inChromium(async open => {
   const other = await open()
   await checkTune(other)
-  await checkQuickTwangs(await open())
-  for (const answersFirst of [true, false]) {
-    await checkCutShortWhileBehind(await open(), other, answersFirst)
+
+  // Each has a page of its own, which would go on copying its sound if it were left open.
+  for (const check of [
+    checkQuickTwangs,
+    page => checkCutShortWhileBehind(page, other, true),
+    page => checkCutShortWhileBehind(page, other, false),
+    page => checkTwangWhileBehind(page, other),
+    page => checkAnswerAfterNextTwang(page, other),
+  ]) {
+    const page = await open()
+    await check(page)
+    await page.close()
   }
-  await checkTwangWhileBehind(await open(), other)
 })
