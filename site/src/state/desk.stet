@@ -16,8 +16,10 @@ pub var film = sample()
 // It's given the same commands as the audio thread's, at the same ticks.
 pub var deck = Deck()
 
-// Each twang is a performance, except that all of a take is one. This is the latest one's number.
-pub var performance = 0
+// Each twang is a performance, except that all of a take is one. This has the total of slaps as
+// each but the latest left it, and a performance's number is its place here.
+var totals_after: List<Int> = []
+pub live performance = @totals_after.size
 
 // What the deck will be doing once it has had its commands, which the buttons show at once.
 pub live mode = @deck.mode_after(orders.commands)
@@ -58,8 +60,10 @@ pub fn catch_up(look: Look, commands_sent: Size) {
   shelve_recordings()
 }
 
-// The page ended this performance with a total of `counted`, and the audio thread got to `heard`.
-pub fn count_missed(performance: Int, heard: Motion, counted: Int) {
+// The page has finished this performance by itself, and now learns that the audio thread had got to
+// `heard`.
+pub fn count_missed(performance: Int, heard: Motion) {
+  counted = @totals_after.get(performance) else @strip.total_contacts
   @strip.count_missed(heard, counted, @performance == performance)
 }
 
@@ -68,7 +72,7 @@ fn obey_commands(seen: Motion, count: Size) {
   var moved = copy seen
   for command in orders.commands[..count] { @deck.obey(command, edit moved) }
   orders.cross_off(count, moved)
-  if moved.twangs != seen.twangs { @performance += 1 }
+  if moved.twangs != seen.twangs { @totals_after.push(moved.total_contacts) }
   show(moved)
 }
 

@@ -35,6 +35,11 @@ pub fn open() -> AudioContext? {
   @audio
 }
 
+// Whether the player wants sound, and the browser says that it's playing.
+pub fn is_on() -> Bool {
+  @is_wanted and @audio is some(context) and context.state == :running
+}
+
 pub fn give_up() { @is_missing = true }
 
 // A browser keeps a page silent until it's been clicked or typed in, so each of those calls this.
