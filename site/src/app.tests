@@ -1,5 +1,8 @@
 import test_tabs { css, wait }
-import ./page_helpers { is_buzzing, open_desk, pitch_shown, set_slider, settle, slaps_shown }
+import ./page_helpers {
+  is_buzzing, open_desk, overhang_shown, pitch_shown, set_slider, settle, slaps_shown, total_shown,
+  twang_until_still,
+}
 
 with test_tabs
 
@@ -55,6 +58,24 @@ test "a spoon is too short to go where a ruler did, and swapping stops the buzz"
   set_slider(tab, "Over the edge", "30")
   tab.click("Spoon")
   expect tab.value("Over the edge") == "55"
+}
+
+test "README.md's first twang and swoop give the figures that it shows" {
+  set_time_limit(2m)
+  tab = open_desk()
+  expect overhang_shown(tab) == "120.0 mm" and pitch_shown(tab) == "38.2 Hz"
+  twang_until_still(tab)
+  expect slaps_shown(tab) == 148 and total_shown(tab) == "148 in all"
+  tab.press("t")
+  tab.key_down("left")
+  wait(1s)
+  expect is_buzzing(tab)
+  wait(3s)
+  tab.key_up("left")
+  expect overhang_shown(tab) == "5.0 mm" and pitch_shown(tab) == "1551.9 Hz"
+  tab.click("The swoop")
+  wait(2s)
+  expect overhang_shown(tab) == "35.0 mm" and pitch_shown(tab) == "285.6 Hz"
 }
 
 test "random clicks and keys don't break the page" {
